@@ -1,0 +1,83 @@
+// Chooses the sizes of the samples, and the documents in each. A document is known here only by its
+// position in the corpus.
+import random
+
+pub type Count = Size where it >= 1
+
+// How much text a sample has.
+pub data Sample { documents: Size, bytes: Size }
+
+// A random order of all the documents. Every sample is a start of this one order, which is what
+// makes the samples nested.
+pub type Draw {
+  order: List<Int>,
+  bytes_before: List<Size>,  // for each n, the size of the first n documents in `order`
+}
+  claim is_permutation(@order, range_list(0, @order.size))
+  claim @bytes_before.size == @order.size + 1
+
+pub fn Draw.new(document_bytes: [Size], seed: Int) -> Draw {
+  claim result.total() == document_bytes.size
+
+  var order = List.filled_by(document_bytes.size, position => position)
+  var rng = random.new(seed)
+  rng.shuffle(edit order)
+
+  var bytes_before: List<Size> = [0]
+  for drawn, position in order {
+    bytes_before.push(bytes_before[drawn] + document_bytes[position])
+  }
+
+  Draw { order, bytes_before }
+}
+
+// The number of documents in the whole corpus.
+pub fn Draw.total(self) -> Size { @order.size }
+
+pub fn Draw.sample(self, documents: Size) -> Sample {
+  require documents <= @total()
+
+  Sample { documents, bytes: @bytes_before[documents] }
+}
+
+pub fn Draw.whole(self) -> Sample { @sample(@total()) }
+
+// Returns the positions of a sample's documents, in the corpus's own order.
+pub fn Draw.members(self, documents: Size) -> List<Int> {
+  require documents <= @total()
+
+  claim result.size == documents and result.is_sorted()
+  claim every position in result { 0 <= position < @total() and result.count_of(position) == 1 }
+
+  @order[..documents].sorted()
+}
+
+pub proof fn samples_are_nested(draw: Draw, smaller: Size, larger: Size) {
+  require smaller <= larger <= draw.total()
+
+  claim every position in draw.members(smaller) { draw.members(larger).has(position) }
+}
+
+// Returns sizes that double, and end at `largest`. The last step is stretched if it would be a
+// short one, since predicting a sample from one of nearly its size tests nothing.
+pub fn sizes(smallest: Count, largest: Count) -> List<Size> {
+  claim result.last() == largest
+  claim every size in result { min(smallest, largest) <= size <= largest }
+  claim every i in 1..result.size { 3 * result[i - 1] <= 2 * result[i] }
+
+  var sizes = List<Size>(), size: Int = smallest
+  while 3 * size <= 2 * largest {
+    sizes.push(size)
+    size *= 2
+  }
+
+  sizes.push(largest)
+  sizes
+}
+
+// A quarter of the corpus, so that a forecast costs less than the full run. A small corpus needs
+// more of itself to give enough samples.
+pub fn default_largest(total: Count) -> Count { max(total.ceil_div(4), min(total, 100)) }
+
+// Ten documents, or fewer if that leaves too little room to grow.
+pub fn default_smallest(largest: Count) -> Count { (largest / 16).clamp(1, 10) }
