@@ -1,0 +1,77 @@
+// Lists the documents of a corpus, and copies some of them to make a sample.
+import file_changes
+import io
+import system
+import ./documents { Split, Splitter }
+
+pub type Corpus {
+  path: Path,
+  pub readonly lengths: List<Size>,  // of each document, in bytes
+  layout: Layout,
+}
+
+type Layout = one_file(stat: io.Stat, offsets: List<Size>)
+
+pub table Problem | message: LogLine {
+  empty           | "the corpus has no documents"
+  not_text        | "the corpus isn't plain text. Unpack it first, or convert it from UTF-16"
+  not_regular     | "the corpus has to be a regular file or a folder, since it's read many times"
+  changed         | "the corpus changed while it was being sampled"
+}
+
+pub fn Corpus.open(path: Path, split: Split?) -> Corpus {
+  claim if succeeds { result.lengths.size >= 1 }
+
+  stat = io.stat(path) else fail io.error(path, :missing)
+  corpus = match stat.kind {
+    :file => open_file(path, split else :lines)
+    else => fail Problem.not_regular
+  }
+
+  if corpus.lengths.is_empty() { fail Problem.empty }
+  corpus
+}
+
+fn open_file(path: Path, split: Split) -> Corpus {
+  file = io.open(path)
+  stat = file.stat()
+
+  // Splitting a compressed or UTF-16 file at its newline bytes would cut its documents.
+  file.read_with(max_bytes: 4096, start => {
+    if start.has(0) { fail Problem.not_text }
+  })
+
+  var reader = file.reader(), splitter = Splitter.new(split)
+  while reader.read_until('\n') is some(line) {
+    splitter.add_line(line, reader.position() - splitter.bytes_taken)
+  }
+
+  var offsets: List<Size> = [0]
+  for position, length in splitter.lengths { offsets.push(offsets[position] + length) }
+
+  Corpus { path, lengths: splitter.lengths, layout: :one_file(stat, offsets) }
+}
+
+// Creates `to`, with copies of the documents at the positions `members`. They're copies and not
+// links, so that a command that edits its input can't harm the corpus.
+pub fn Corpus.write_sample(self, members: [Int], to: Path) {
+  // Only the file's last document may lack its newline, so it mustn't come before another.
+  require members.is_sorted()
+
+  match @layout {
+    :one_file(stat, offsets) => copy_ranges(@path, stat, offsets, members, to)
+  }
+}
+
+fn copy_ranges(from: Path, expected: io.Stat, offsets: [Size], members: [Int], to: Path) {
+  source = io.open(from)
+  file_changes.write_from(io.create_new(to, replacing: none), 0, (edit sample) => {
+    for position in members {
+      start = offsets[position]
+      source.read_with(start, offsets[position + 1] - start, chunk => sample.add(chunk))
+    }
+  })
+
+  // The offsets of a file that has been edited would cut its documents.
+  if source.stat() != expected { fail Problem.changed }
+}

@@ -1,0 +1,85 @@
+import system { FakeDisk }
+
+with Fs, Disk, FileInfo, FileControl = FakeDisk.new()
+
+fn open_text(text: Str, split: Split?) -> Corpus {
+  io.save("corpus", text)
+  Corpus.open("corpus", split)
+}
+
+fn sample_text(corpus: Corpus, members: [Int]) -> Text {
+  io.remove("sample")
+  corpus.write_sample(members, "sample")
+  io.read_text("sample")
+}
+
+fn documents_of(text: Str, split: Split?) -> List<Text> {
+  corpus = open_text(text, split)
+  List.filled_by(corpus.lengths.size, position => sample_text(corpus, [position]))
+}
+
+test "a document is a line, unless the user says otherwise" {
+  expect documents_of("a\nb c\nd", none) == ["a\n", "b c\n", "d"]
+  expect documents_of("\n\na\r\n\r\n \nb\n", :lines) == ["\n\na\r\n\r\n \n", "b\n"]
+  expect documents_of("\u{feff}a\nb\n", :lines) == ["\u{feff}a\n", "b\n"]
+}
+
+test "paragraphs end at blank lines" {
+  expect documents_of("a\nb\n\n\nc\r\n\r\nd", :paragraphs) == ["a\nb\n\n\n", "c\r\n\r\n", "d"]
+}
+
+test "a marker at the start of a line begins a document" {
+  expect documents_of("top\n<doc 1>\na <doc\n\nb\n<doc 2>\n", :marker("<doc"))
+    == ["top\n", "<doc 1>\na <doc\n\nb\n", "<doc 2>\n"]
+}
+
+test "a document may be longer than any buffer" {
+  long = "x".repeat(300_000) + "\n"
+  expect documents_of("a\n{long}b\n", none) == ["a\n", long, "b\n"]
+}
+
+table Body | text: Str {
+  word     | "word"
+  spaced   | "  two words\r"
+  accented | "naïve"
+}
+
+table Format | split: Split | opening: Str | closing: Str {
+  lines      | :lines       | ""           | "\n"
+  paragraphs | :paragraphs  | "title\n"    | "\n\n"
+  marked     | :marker("#") | "# new\n\n"  | "\n"
+}
+
+test "a sample is exactly the chosen documents" (
+  first: (Body, Bool),
+  others: List<(Body, Bool)>,
+  format: Format,
+  ends_abruptly: Bool,
+) {
+  var whole = "", expected = "", members = List<Int>()
+  for position, (body, is_chosen) in [first] + others {
+    closing = if ends_abruptly and position == others.size { "" } else { format.closing }
+    document = "{format.opening}{body.text} {position}{closing}"
+    whole += document
+    if is_chosen {
+      expected += document
+      members.push(position)
+    }
+  }
+
+  corpus = open_text(whole, format.split)
+  expect corpus.lengths.size == others.size + 1
+  expect sample_text(corpus, members) == expected
+}
+
+test "a file that can't be sampled is refused" {
+  expect open_text(each("", "\n \n"), none) fails Problem.empty
+  expect open_text("a\u{0}\n\u{0}", none) fails Problem.not_text
+  expect Corpus.open("nowhere", none) fails io.Error { reason: :missing, .. }
+}
+
+test "a file that was edited isn't sampled at its old offsets" {
+  corpus = open_text("one\ntwo\n", none)
+  io.save("corpus", "zero\none\ntwo\n")
+  expect sample_text(corpus, [1]) fails Problem.changed
+}
