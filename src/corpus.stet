@@ -1,21 +1,25 @@
 // Lists the documents of a corpus, and copies some of them to make a sample.
 import file_changes
+import file_trees
 import io
 import system
+import tasks
 import ./documents { Split, Splitter }
 
 pub type Corpus {
   path: Path,
   pub readonly lengths: List<Size>,  // of each document, in bytes
+  pub readonly skipped: Size = 0,    // how many links and special files a folder has
   layout: Layout,
 }
 
-type Layout = one_file(stat: io.Stat, offsets: List<Size>)
+type Layout = one_file(stat: io.Stat, offsets: List<Size>) | folder(names: List<Text>)
 
 pub table Problem | message: LogLine {
   empty           | "the corpus has no documents"
   not_text        | "the corpus isn't plain text. Unpack it first, or convert it from UTF-16"
   not_regular     | "the corpus has to be a regular file or a folder, since it's read many times"
+  split_folder    | "in a folder each file is one document, so it can't be split another way"
   changed         | "the corpus changed while it was being sampled"
 }
 
@@ -25,6 +29,7 @@ pub fn Corpus.open(path: Path, split: Split?) -> Corpus {
   stat = io.stat(path) else fail io.error(path, :missing)
   corpus = match stat.kind {
     :file => open_file(path, split else :lines)
+    :folder => if split is none { open_folder(path) } else { fail Problem.split_folder }
     else => fail Problem.not_regular
   }
 
@@ -52,6 +57,28 @@ fn open_file(path: Path, split: Split) -> Corpus {
   Corpus { path, lengths: splitter.lengths, layout: :one_file(stat, offsets) }
 }
 
+fn open_folder(path: Path) -> Corpus {
+  var names = List<Text>(), lengths = List<Size>(), skipped = 0
+  file_trees.walk_in(io.Folder.open_to_read(path), entry => {
+    if entry.name.starts_with(".") { return :skip }
+
+    if entry.event is :failed(reason) { fail file_trees.error_at(entry, reason) }
+    if entry.event is :found(:file) {
+      metadata = file_trees.metadata_of(entry) else fail Problem.changed
+      names.push(system.decode_file_name(entry.relative_path))
+      lengths.push(metadata.size)
+    } else if entry.event is :found(kind) and kind is not :folder {
+      skipped += 1
+    }
+
+    :enter
+  })
+
+  Corpus { path, lengths, skipped, layout: :folder(names) }
+}
+
+pub fn Corpus.is_folder(self) -> Bool { @layout is :folder(_) }
+
 // Creates `to`, with copies of the documents at the positions `members`. They're copies and not
 // links, so that a command that edits its input can't harm the corpus.
 pub fn Corpus.write_sample(self, members: [Int], to: Path) {
@@ -60,6 +87,7 @@ pub fn Corpus.write_sample(self, members: [Int], to: Path) {
 
   match @layout {
     :one_file(stat, offsets) => copy_ranges(@path, stat, offsets, members, to)
+    :folder(names) => copy_files(@path, names, @lengths, members, to)
   }
 }
 
@@ -67,6 +95,7 @@ fn copy_ranges(from: Path, expected: io.Stat, offsets: [Size], members: [Int], t
   source = io.open(from)
   file_changes.write_from(io.create_new(to, replacing: none), 0, (edit sample) => {
     for position in members {
+      if not tasks.yield_now() { fail io.error(to, :canceled) }
       start = offsets[position]
       source.read_with(start, offsets[position + 1] - start, chunk => sample.add(chunk))
     }
@@ -74,4 +103,28 @@ fn copy_ranges(from: Path, expected: io.Stat, offsets: [Size], members: [Int], t
 
   // The offsets of a file that has been edited would cut its documents.
   if source.stat() != expected { fail Problem.changed }
+}
+
+fn copy_files(from: Path, names: [Text], lengths: [Size], members: [Int], to: Path) {
+  source = io.Folder.open_to_read(from)
+  sample = io.Folder.open_or_create(to)
+  var last_parent = ""
+  for position in members {
+    if not tasks.yield_now() { fail io.error(to, :canceled) }
+    name = names[position]
+    if name.cut_last('/') is (parent, some(_)) and parent != last_parent {
+      sample.make_folders(parent, durable: false)
+      last_parent = parent
+    }
+
+    document = source.open(name)
+    target = sample.create_new(name, replacing: none)
+    var copied = 0
+    document.read_with(chunk => {
+      target.write_at(copied, chunk)
+      copied += chunk.size
+    })
+
+    if copied != lengths[position] { fail Problem.changed }
+  }
 }

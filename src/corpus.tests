@@ -1,3 +1,4 @@
+import file_details
 import system { FakeDisk }
 
 with Fs, Disk, FileInfo, FileControl = FakeDisk.new()
@@ -82,4 +83,54 @@ test "a file that was edited isn't sampled at its old offsets" {
   corpus = open_text("one\ntwo\n", none)
   io.save("corpus", "zero\none\ntwo\n")
   expect sample_text(corpus, [1]) fails Problem.changed
+}
+
+fn make_folder_corpus() {
+  io.make_folders("texts/b/deep")
+  io.make_folders("texts/c")
+  io.make_folders("texts/.git")
+  io.save("texts/a.txt", "first")
+  io.save("texts/b/deep/x.txt", "second\n\nstill second")
+  io.save("texts/b/empty.txt", "")
+  io.save("texts/c/y.txt", "fourth")
+  io.save("texts/.git/config", "hidden")
+  io.save("texts/.DS_Store", "hidden")
+}
+
+fn sampled_files() -> List<(Text, Text)> {
+  sample = io.Folder.open_to_read("sample")
+  files = sample.walk(enter: _ => true).filter(entry => entry.stat.kind is :file)
+  files.map(entry => (entry.name, sample.read_text(entry.name)))
+}
+
+test "each file in a folder is a document, and keeps its place in a sample" {
+  make_folder_corpus()
+  corpus = Corpus.open("texts", none)
+  expect corpus.lengths == [5, 20, 0, 6] and corpus.skipped == 0
+
+  corpus.write_sample([0, 1, 2], "sample")
+  expect sampled_files()
+    == [("a.txt", "first"), ("b/deep/x.txt", "second\n\nstill second"), ("b/empty.txt", "")]
+}
+
+test "links are left out, and counted" {
+  make_folder_corpus()
+  file_details.make_symlink("a.txt", "texts/link.txt")
+  corpus = Corpus.open("texts", none)
+  expect corpus.lengths.size == 4 and corpus.skipped == 1
+}
+
+test "a folder that can't be sampled is refused" {
+  io.make_folders("bare")
+  expect Corpus.open("bare", none) fails Problem.empty
+
+  make_folder_corpus()
+  expect Corpus.open("texts", :paragraphs) fails Problem.split_folder
+
+  corpus = Corpus.open("texts", none)
+  io.save("texts/a.txt", "fir")
+  expect corpus.write_sample([0], "sample") fails Problem.changed
+
+  Fs.denied = ["texts/c"]
+  expect Corpus.open("texts", none) fails io.Error { reason: :denied, .. }
 }
