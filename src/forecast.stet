@@ -1,0 +1,117 @@
+// Tests each curve on the largest completed sample, and forecasts from those that do well.
+import ./curves { Amount, Curve, Fit, Point }
+import ./runs { Resource, Run, completed_points, lower_bound, size_of }
+import ./samples { Sample }
+
+// Three samples to settle a curve's three coefficients, and one to test it on.
+pub const samples_needed = 4
+
+// Curves fit about equally well if their misses are no further apart than this.
+pub const tie = 0.1
+
+// The error that every curve is allowed, since its one test can go well by luck.
+const slack = 0.05
+
+pub data Candidate {
+  curve: Curve,
+  tested_at: F64,     // the size of the largest completed sample
+  predicted: Amount,  // for that sample, from the smaller ones alone
+  miss: Amount,       // how far off that was, as a fraction
+  fit: Fit,           // to all of the completed samples
+}
+
+// `outgrown` means that an unfinished run had already used more than the curve allows for it.
+pub type Standing = covered | worse | outgrown
+
+// `high` is infinite if no curve can be trusted.
+pub data Range { low: Amount, high: Amount }
+
+// The growth of one resource.
+pub type Forecast {
+  pub readonly resource: Resource,
+  pub readonly runs: List<Run>,
+  pub readonly candidates: List<Candidate>,  // empty if too few samples were completed
+}
+
+// The runs are in order of size.
+pub fn Forecast.new(runs: [Run], resource: Resource) -> Forecast {
+  claim result.resource == resource and identical(result.runs, runs)
+  claim identical(result.candidates, test_curves(completed_points(runs, resource), resource))
+
+  Forecast { resource, runs, candidates: test_curves(completed_points(runs, resource), resource) }
+}
+
+fn test_curves(points: [Point], resource: Resource) -> List<Candidate> {
+  if points.size < samples_needed { return [] }
+
+  smaller = points[..points.size - 1]
+  largest = points[points.size - 1]
+  Curve.all.map(curve => {
+    predicted = curves.fit(curve, smaller, resource.resolution).at(largest.size)
+    miss = (predicted - largest.cost).abs() / (largest.cost + resource.resolution)
+    fit = curves.fit(curve, points, resource.resolution)
+    Candidate { curve, tested_at: largest.size, predicted, miss, fit }
+  })
+}
+
+// The factor by which the curve may be wrong for a sample. Its miss came from looking one doubling
+// ahead, so it's counted again for each doubling from there to the sample.
+fn Candidate.leeway(self, sample: Sample) -> F64 {
+  doublings = max(size_of(sample) / @tested_at, 1.0).log2()
+  1.0 + slack + (@miss + slack) * doublings
+}
+
+fn Forecast.has_outgrown(self, candidate: Candidate) -> Bool {
+  @runs.any(run => {
+    allowed = candidate.fit.at(size_of(run.sample)) * candidate.leeway(run.sample)
+    run.ending is not :completed and run.used(@resource) > allowed + @resource.resolution
+  })
+}
+
+pub fn Forecast.standing(self, candidate: Candidate) -> Standing {
+  if @candidates.any(other => candidate.miss > other.miss + tie) { return :worse }
+  if @has_outgrown(candidate) { :outgrown } else { :covered }
+}
+
+// What one curve expects a sample to need.
+pub fn Forecast.estimate(self, candidate: Candidate, sample: Sample) -> Amount {
+  max(candidate.fit.at(size_of(sample)), lower_bound(@runs, @resource, sample))
+}
+
+pub fn Forecast.range(self, sample: Sample) -> Range {
+  claim result.low <= result.high
+
+  // It covers every curve that fits about as well as the best.
+  claim every candidate in @candidates {
+    if @candidates.all(other => candidate.miss <= other.miss + tie)
+        and not @has_outgrown(candidate) {
+      result.low <= @estimate(candidate, sample) <= result.high
+    }
+  }
+
+  // It's never below what has been seen on this sample or a part of it, even by a stopped run.
+  claim every run in @runs {
+    if run.sample.documents <= sample.documents { run.used(@resource) <= result.low }
+  }
+
+  // It has a top only if there's a curve that no unfinished run has outgrown.
+  claim result.high == F64.infinity()
+    or any candidate in @candidates { not @has_outgrown(candidate) }
+
+  least = lower_bound(@runs, @resource, sample)
+  covered = @candidates.filter(candidate => @standing(candidate) is :covered)
+  ranges =
+    covered.map(candidate => widen(@estimate(candidate, sample), candidate.leeway(sample), least))
+  Range {
+    low: ranges.map(range => range.low).min() else least,
+    high: ranges.map(range => range.high).max() else F64.infinity(),
+  }
+}
+
+fn widen(estimate: Amount, leeway: F64, least: Amount) -> Range {
+  require least <= estimate, leeway >= 1.0
+
+  claim least <= result.low <= estimate <= result.high
+
+  Range { low: max(estimate / leeway, least), high: estimate * leeway }
+}

@@ -1,0 +1,94 @@
+import random
+import ./made_up { ladder, run_of, sample_of }
+
+const whole = sample_of(2_000_000)
+
+fn timed(seconds: fn(F64) -> F64) -> List<Run> { ladder(seconds, _ => 1e7) }
+
+fn Forecast.curves_that_are(self, standing: Standing) -> List<Curve> {
+  @candidates.filter(each => @standing(each) == standing).map(each => each.curve)
+}
+
+// The top comes from n log n, which misses by 9% and so is covered too.
+test "linear growth gets a range around the truth, at 156 times the largest sample" {
+  forecast = Forecast.new(timed(n => 0.05 + n / 1000.0), :time)
+  expect forecast.curves_that_are(:covered) == [:linear, :n_log_n, :quadratic, :power_law]
+  range = forecast.range(whole)
+  expect range.low.is_near(1357.0, 1.0) and range.high.is_near(6001.0, 1.0)
+}
+
+test "quadratic growth is found while the linear part is still the larger" {
+  forecast = Forecast.new(timed(n => n / 1000.0 + n * n / 2e7), :time)
+  expect not forecast.curves_that_are(:covered).has(:linear)
+  expect forecast.range(whole).low <= 202_000.0 <= forecast.range(whole).high
+}
+
+test "the largest sample has no say in its own prediction" {
+  forecast = Forecast.new(timed(n => if n > 10_000.0 { 99.0 } else { n / 1000.0 }), :time)
+  linear = forecast.candidates[Int(Curve.linear)]
+  expect linear.predicted.is_near(12.8, 1e-6) and linear.miss.is_near(0.87, 0.01)
+}
+
+// A wobble of 0.4 MB could be linear growth, which would come to 60 MB. As a cubic it'd be 1.5 TB.
+test "memory that only wobbles isn't forecast to explode" {
+  range = Forecast.new(ladder(_ => 1.0, n => 1e7 + 2e5 * n.sin()), :memory).range(whole)
+  expect 1e7 < range.low and range.high < 1.5e8
+}
+
+test "a stopped run changes no curve" (seconds: u16, limit: Resource) {
+  completed = timed(n => n / 1000.0)
+  with_stop = completed + [run_of(25_600, :stopped(limit), F64(seconds), 1e7)]
+  expect Forecast.new(with_stop, :time).candidates == Forecast.new(completed, :time).candidates
+}
+
+test "a run that's stopped early doesn't pull the forecast down" {
+  completed = timed(n => n / 1000.0)
+  with_stop = completed + [run_of(25_600, :stopped(:time), 13.0, 1e7)]
+  expect Forecast.new(with_stop, :time).range(whole) == Forecast.new(completed, :time).range(whole)
+}
+
+test "a stopped run rules out the curves that it has outgrown" {
+  completed = timed(n => 10.0 + n / 12_800.0)
+  expect Forecast.new(completed, :time).curves_that_are(:covered).has(:constant)
+
+  forecast = Forecast.new(completed + [run_of(25_600, :stopped(:memory), 13.0, 1e9)], :time)
+  expect forecast.curves_that_are(:outgrown).has(:constant)
+  expect forecast.curves_that_are(:covered).has(:linear)
+}
+
+test "there's no top if a stopped run has outgrown every good curve" {
+  all_runs = timed(n => n / 1000.0) + [run_of(25_600, :stopped(:time), 60.0, 1e7)]
+  expect Forecast.new(all_runs, :time).range(whole) == Range { low: 60.0, high: F64.infinity() }
+}
+
+test "too few completed samples give only a lower bound" {
+  all_runs = timed(n => n / 100.0)[..3] + [run_of(800, :stopped(:time), 5.0, 1e7)]
+  expect Forecast.new(all_runs, :time).range(whole) == Range { low: 5.0, high: F64.infinity() }
+  expect Forecast.new([], :time).range(whole) == Range { low: 0.0, high: F64.infinity() }
+}
+
+table Growth | exponent: F64 | linear_share: F64 {
+  vocabulary | 0.6           | 0.0
+  linear     | 1.0           | 0.0
+  index      | 1.3           | 0.0
+  pairs      | 2.0           | 0.0
+  some_pairs | 2.0           | 0.7
+  triples    | 3.0           | 0.0
+}
+
+fn Growth.seconds(self, documents: F64) -> F64 {
+  size = documents / 12_800.0
+  0.2 + 20.0 * (@linear_share * size + (1.0 - @linear_share) * size.pow(@exponent))
+}
+
+test "with 3% noise, 9 ranges in 10 hold the truth at 16 times the largest sample" {
+  growth = each(Growth.all)
+  var rng = random.new(1), hits = 0
+  for _ in 0..40 {
+    noisy = timed(n => growth.seconds(n) * (1.0 + 0.03 * rng.normal()))
+    range = Forecast.new(noisy, :time).range(sample_of(204_800))
+    if range.low <= growth.seconds(204_800.0) <= range.high { hits += 1 }
+  }
+
+  expect hits >= 36
+}

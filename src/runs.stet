@@ -1,0 +1,53 @@
+// What's known about a run of the command on one sample.
+import ./curves { Amount, Point }
+import ./samples { Sample }
+
+// `resolution` is the smallest difference that means anything, in seconds or bytes.
+pub table Resource | resolution: F64 {
+  time             | 0.01
+  memory           | 500_000.0
+}
+
+pub type Ending = completed | stopped(Resource) | failed(reason: Text)
+
+// Unless the run completed, `seconds` and `memory` are only what it had used by then.
+pub data Run { sample: Sample, ending: Ending, seconds: Amount, memory: Amount }
+
+pub fn Run.used(self, resource: Resource) -> Amount {
+  match resource {
+    :time => @seconds
+    :memory => @memory
+  }
+}
+
+// Curves are fitted to bytes, since documents vary in length. Each document adds one, so that a
+// sample grows even by an empty file.
+pub fn size_of(sample: Sample) -> F64 { F64(sample.bytes + sample.documents) }
+
+// The measurements that a curve may be fitted to.
+pub fn completed_points(runs: [Run], resource: Resource) -> List<Point> {
+  claim result.size == runs.count(run => run.ending is :completed)
+  claim every point in result {
+    any run in runs {
+      run.ending is :completed and point.cost == run.used(resource)
+    }
+  }
+
+  completed = runs.filter(run => run.ending is :completed)
+  completed.map(run => Point { size: size_of(run.sample), cost: run.used(resource) })
+}
+
+// The least that a sample can need, since it contains every smaller one. This is all that an
+// unfinished run has to say.
+pub fn lower_bound(runs: [Run], resource: Resource, sample: Sample) -> Amount {
+  claim every run in runs {
+    if run.sample.documents <= sample.documents { run.used(resource) <= result }
+  }
+
+  claim result == 0.0 or any run in runs {
+    run.sample.documents <= sample.documents and run.used(resource) == result
+  }
+
+  contained = runs.filter(run => run.sample.documents <= sample.documents)
+  contained.map(run => run.used(resource)).max() else 0.0
+}
