@@ -1,0 +1,89 @@
+// Decides how much of the corpus is likely to fit the machine.
+import ./curves { Amount }
+import ./forecast { Forecast }
+import ./runs { Run }
+import ./samples { Draw, Sample }
+
+// What the full run may use. `seconds` is none if it may take as long as it needs.
+pub data Capacity { memory: Amount, seconds: Amount? }
+
+pub type Verdict = fits | unsure | too_big
+
+// All that the runs say about a corpus on one machine.
+pub type Outlook {
+  pub readonly runs: List<Run>,
+  pub readonly capacity: Capacity,
+  pub readonly time: Forecast,
+  pub readonly memory: Forecast,
+}
+  claim identical(@time.runs, @runs) and @time.resource == :time
+  claim identical(@memory.runs, @runs) and @memory.resource == :memory
+
+pub fn Outlook.new(runs: [Run], capacity: Capacity) -> Outlook {
+  Outlook { runs, capacity, time: Forecast.new(runs, :time), memory: Forecast.new(runs, :memory) }
+}
+
+// Whether the run was seen to fail, or to use up the machine's memory or the user's time.
+spec fn did_not_fit(run: Run, capacity: Capacity) -> Bool {
+  run.ending is :failed(_)
+    or run.memory >= capacity.memory
+    or (capacity.seconds is some(deadline) and run.seconds >= deadline)
+}
+
+pub fn Outlook.verdict(self, sample: Sample) -> Verdict {
+  claim every run in @runs {
+    if run.sample.documents <= sample.documents and did_not_fit(run, @capacity) { result != :fits }
+  }
+
+  time = judge(@time, sample, @capacity.seconds)
+  memory = judge(@memory, sample, @capacity.memory)
+  has_failed =
+    @runs.any(run => run.ending is :failed(_) and run.sample.documents <= sample.documents)
+  if time is :too_big or memory is :too_big { return :too_big }
+  if time is :fits and memory is :fits and not has_failed { :fits } else { :unsure }
+}
+
+fn judge(forecast: Forecast, sample: Sample, capacity: Amount?) -> Verdict {
+  available = capacity else return :fits
+  range = forecast.range(sample)
+
+  // A completed run that contained the sample settles it, however wide the range is.
+  was_seen_to_fit = forecast.runs.any(run => {
+    run.ending is :completed
+      and run.sample.documents >= sample.documents
+      and run.used(forecast.resource) < available
+  })
+
+  if range.low >= available { return :too_big }
+  if range.high < available or was_seen_to_fit { :fits } else { :unsure }
+}
+
+// Returns none if not even one document is likely to fit.
+pub fn Outlook.biggest_sample(self, draw: Draw) -> Sample? {
+  // The answer fits, and one more document would put that in doubt.
+  claim if result is some(sample) { @verdict(sample) == :fits }
+  claim if result is some(sample) and sample.documents < draw.total() {
+    @verdict(draw.sample(sample.documents + 1)) != :fits
+  }
+
+  claim if result is none and draw.total() >= 1 { @verdict(draw.sample(1)) != :fits }
+
+  // Neither it nor any part of it has been seen not to fit.
+  claim if result is some(sample) {
+    every run in @runs {
+      if did_not_fit(run, @capacity) { sample.documents < run.sample.documents }
+    }
+  }
+
+  var fitting = 0, doubtful = draw.total() + 1
+  while doubtful - fitting > 1 {
+    invariant 0 <= fitting < doubtful <= draw.total() + 1
+    invariant fitting == 0 or @verdict(draw.sample(fitting)) == :fits
+    invariant doubtful > draw.total() or @verdict(draw.sample(doubtful)) != :fits
+
+    middle = (fitting + doubtful) / 2
+    if @verdict(draw.sample(middle)) is :fits { fitting = middle } else { doubtful = middle }
+  }
+
+  if fitting == 0 { none } else { draw.sample(fitting) }
+}

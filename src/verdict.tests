@@ -1,0 +1,58 @@
+import ./made_up { ladder, run_of }
+import ./runs { Ending }
+
+fn corpus_of(documents: Int) -> Draw { Draw.new(List.filled(documents, Size(99)), 1) }
+
+// A millisecond and 10 kB for each document.
+fn linear_runs() -> List<Run> { ladder(n => n / 1000.0, n => 1e4 * n) }
+
+fn answer(all_runs: [Run], memory: F64, seconds: Amount? = none) -> (Verdict, Int?) {
+  draw = corpus_of(100_000)
+  outlook = Outlook.new(all_runs, Capacity { memory, seconds })
+  (outlook.verdict(draw.whole()), outlook.biggest_sample(draw)?.documents)
+}
+
+test "the whole corpus fits only if the top of its range does" {
+  expect answer(linear_runs(), 2e9) == (:fits, 100_000)
+  expect answer(linear_runs(), 1.01e9) is (:unsure, some(n)) and 50_000 < n < 100_000
+  expect answer(linear_runs(), 5e8) is (:too_big, some(n)) and 25_000 < n < 50_000
+}
+
+test "time counts only if there's a deadline" {
+  expect answer(linear_runs(), 2e9, 50.0) is (:too_big, some(n)) and 25_000 < n < 50_000
+  expect answer(linear_runs(), 2e9, 200.0) == (:fits, 100_000)
+}
+
+test "without a curve, the biggest sample is the biggest that was seen to fit" {
+  expect answer(linear_runs()[..3], 2e9) == (:unsure, 400)
+  expect answer(linear_runs()[..3], 3e6) == (:too_big, 200)
+  expect answer([run_of(100, :stopped(:time), 60.0, 1e6)], 2e9) == (:unsure, none)
+  expect answer([run_of(100, :stopped(:memory), 1.0, 2e9)], 2e9) == (:too_big, none)
+}
+
+test "nothing that contains a failed sample is said to fit" {
+  failure = run_of(25_600, :failed("exited with code 1"), 1.0, 1e6)
+  expect answer(linear_runs() + [failure], 2e9) is (:unsure, some(n)) and n < 25_600
+}
+
+test "the search agrees with trying every size" (
+  costs: List<(u8, u8)>,
+  last: Ending,
+  memory: u8,
+  deadline: u8?,
+) {
+  measured = costs.first_items(7)
+  var all_runs = List<Run>()
+  for step, (seconds, megabytes) in measured {
+    ending = if step == measured.size - 1 { last } else { :completed }
+    all_runs.push(run_of(1 << step, ending, F64(seconds), F64(megabytes) * 1e6))
+  }
+
+  draw = corpus_of(100)
+  capacity = Capacity { memory: F64(memory) * 1e6, seconds: deadline.map(n => Amount(F64(n))) }
+  outlook = Outlook.new(all_runs, capacity)
+  biggest = outlook.biggest_sample(draw)?.documents else 0
+  for documents in 1..=100 {
+    expect (outlook.verdict(draw.sample(documents)) is :fits) == (documents <= biggest)
+  }
+}
