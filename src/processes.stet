@@ -1,0 +1,95 @@
+// Reads from /proc how much memory a command uses, with all the processes that it has started.
+import io
+
+data Status { parent: Int, address_space: Int, in_use: Int }
+
+// Follows a command that the process `root` starts as a `:tree`. Root's one child is then the
+// runtime's tracker, which adopts the command's orphans, and all that's below it is the command's.
+pub type Gauge {
+  root: Int,
+  strangers: Set<Int>,         // processes that are older than the command
+  previous: Set<Int> = Set(),  // the command's processes at the last reading
+  pub readonly peak: Int = 0,  // in bytes
+}
+
+// Call this before the command starts.
+pub fn Gauge.new(root: Int) -> Gauge { Gauge { root, strangers: Set.of(process_ids()) } }
+
+pub fn Gauge.take_reading(edit self) {
+  claim @peak >= old @peak
+
+  // A stranger that has exited is forgotten, since the command may be given its ID.
+  living = Set.of(process_ids())
+  @strangers.retain(id => living.has(id))
+
+  var statuses = Map<Int, Status>()
+  for id in living.difference(@strangers) {
+    if read_status(id) is some(status) { statuses[id] = status }
+  }
+
+  members = descendants(@root, statuses).filter(id => statuses[id].parent != @root)
+  for id in members { @peak = max(@peak, statuses[id].in_use) }
+
+  // Until a new child runs its own program, it may be using its parent's very pages (vfork), which
+  // the kernel then counts in full for both. So the sum leaves out any that could be in that state.
+  settled = members.filter(id => @previous.has(id) and not mirrors_parent(statuses[id], statuses))
+  @previous = Set.of(members)
+
+  // Reading the shares walks every page, so it's skipped if the sum couldn't be a new peak.
+  if settled.sum(id => statuses[id].in_use) > @peak {
+    @peak = max(@peak, settled.sum(id => read_share(id) else 0))
+  }
+}
+
+fn descendants(root: Int, statuses: Map<Int, Status>) -> List<Int> {
+  var family: List<Int> = [root], next = 0
+  while next < family.size {
+    for id, status in statuses {
+      if status.parent == family[next] { family.push_unique(id) }
+    }
+
+    next += 1
+  }
+
+  copy family[1..]
+}
+
+fn mirrors_parent(child: Status, statuses: Map<Int, Status>) -> Bool {
+  statuses.get(child.parent) is some(parent)
+    and parent.address_space == child.address_space
+    and parent.in_use == child.in_use
+}
+
+fn process_ids() -> List<Int> { io.list_names("/proc").filter_map(name => name.to_int()) }
+
+// Returns none if the process has exited.
+fn read_status(id: Int) -> Status? {
+  text = try read_details("/proc/{id}/status")
+
+  // A process that's exiting, or that belongs to the kernel, has no lines about memory.
+  Status {
+    parent: try field(text, "PPid:"),
+    address_space: kilobytes(text, "VmSize:"),
+    in_use: kilobytes(text, "VmRSS:") + kilobytes(text, "VmSwap:"),
+  }
+}
+
+// The memory that a process uses, with each shared page divided among those that share it, as
+// forked workers do.
+fn read_share(id: Int) -> Int? {
+  text = try read_details("/proc/{id}/smaps_rollup")
+  kilobytes(text, "Pss:") + kilobytes(text, "SwapPss:")
+}
+
+// Returns none if the process has exited, or is hidden from this user. One that exits between the
+// open and the read gives ESRCH, which is reported as `:other`.
+fn read_details(path: Path) -> List<u8>? {
+  io.read(path) catch io.Error { reason: :missing | :denied | :other, .. } { return none }
+}
+
+fn kilobytes(text: [u8], name: Str) -> Int { (field(text, name) else 0) * 1024 }
+
+fn field(text: [u8], name: Str) -> Int? {
+  line = try text.split('\n').first_where(line => line.starts_with(name))
+  (try line.words().get(1)).to_int()
+}

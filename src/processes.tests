@@ -1,0 +1,68 @@
+import system { FakeDisk }
+
+with Fs, Disk, FileInfo, FileControl = FakeDisk.new()
+
+fn set_process(id: Int, parent: Int, resident: Int, share: Int, swapped: Int = 0) {
+  io.make_folders("/proc/{id}")
+  io.save(
+    "/proc/{id}/status",
+    "Name:\tPPid: 1\nPPid:\t{parent}\nVmSize:\t 9000 kB\nVmRSS:\t {resident} kB\nVmSwap:\t {swapped} kB\n",
+  )
+  io.save("/proc/{id}/smaps_rollup", "Rss: {resident} kB\nPss: {share} kB\nSwapPss: 0 kB\n")
+}
+
+fn new_gauge() -> Gauge {
+  set_process(1, parent: 0, resident: 8000, share: 8000)
+  set_process(9, parent: 1, resident: 7000, share: 7000)
+  gauge = Gauge.new(9)
+  set_process(10, parent: 9, resident: 6000, share: 6000)  // the tracker
+  gauge
+}
+
+fn Gauge.settled_kilobytes(edit self) -> Int {
+  @take_reading()
+  @take_reading()
+  @peak / 1024
+}
+
+test "the peak is the sum over the command's processes, and nobody else's" {
+  var gauge = new_gauge()
+  set_process(11, parent: 10, resident: 100, share: 100)
+  set_process(5, parent: 11, resident: 200, share: 200)
+  set_process(13, parent: 5, resident: 400, share: 400)
+  set_process(14, parent: 1, resident: 5000, share: 5000)
+  expect gauge.settled_kilobytes() == 700
+
+  io.remove_tree("/proc/13")
+  expect gauge.settled_kilobytes() == 700
+}
+
+test "pages that workers share are counted once" {
+  var gauge = new_gauge()
+  set_process(11, parent: 10, resident: 1000, share: 550)
+  set_process(12, parent: 11, resident: 990, share: 540)
+  expect gauge.settled_kilobytes() == 1090
+}
+
+test "a child that's borrowing its parent's memory adds nothing" {
+  var gauge = new_gauge()
+  set_process(11, parent: 10, resident: 1000, share: 1000)
+  set_process(12, parent: 11, resident: 1000, share: 1000)
+  expect gauge.settled_kilobytes() == 1000
+}
+
+test "swapped memory counts, from the first reading" {
+  var gauge = new_gauge()
+  set_process(11, parent: 10, resident: 100, share: 100, swapped: 900)
+  gauge.take_reading()
+  expect gauge.peak == 1000 * 1024
+}
+
+test "a process that takes over an old ID is counted" {
+  set_process(7, parent: 1, resident: 1, share: 1)
+  var gauge = new_gauge()
+  io.remove_tree("/proc/7")
+  gauge.take_reading()
+  set_process(7, parent: 10, resident: 300, share: 300)
+  expect gauge.settled_kilobytes() == 300
+}
