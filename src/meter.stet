@@ -18,7 +18,7 @@ const poll_interval = 10ms
 const error_bytes_kept = 2000
 
 pub data Limits is Json { microseconds: Int, memory: Int }
-data Job is Json { command: List<Text>, limits: Limits }
+pub data Job is Json { command: List<Text>, limits: Limits }
 
 // `errors` is the end of the command's standard error.
 pub data Measurement is Json { ending: Ending, microseconds: Size, memory: Size, errors: Text = "" }

@@ -1,0 +1,103 @@
+// The command line, and the plan that follows from it.
+import cli
+import settings
+import ./corpus { Corpus }
+import ./documents { Split }
+import ./meter { Limits }
+import ./samples
+import ./survey { Plan, names_sample }
+
+// Runs COMMAND on growing samples of CORPUS, and forecasts the time and memory of the full run.
+//
+// CORPUS is a folder with a document in each file, or one file of many documents. In COMMAND,
+// {sample} stands for a sample's path. Without it, the sample is the standard input.
+// Options go before CORPUS.
+pub data Options {
+  corpus: cli.File,
+  command: cli.Rest,
+  paragraphs: Bool,  // in a single file, a document is a paragraph and not a line
+  starts_with: Marker?,  // in a single file, a document begins at each line that starts with this
+  time_limit: TimeSpan = 60s,  // stop a run after this long
+  // stop a run that uses more, such as 2G (half of what's free by default)
+  memory_limit: ByteCount?,
+  smallest: Documents?,  // documents in the first sample (up to 10 by default)
+  largest: Documents?,   // documents in the last sample (a quarter of the corpus by default)
+  seed: Int = 1,         // chooses the samples
+} where not (paragraphs and starts_with is not none), "give --paragraphs or --starts-with, not both"
+
+pub Options is cli.Cli {
+  corpus as "CORPUS"
+  command as "COMMAND"
+  starts_with as "--starts-with TEXT"
+  memory_limit as "--memory-limit SIZE"
+}
+
+type Documents = Int where it >= 1
+type Marker = Text where not it.is_empty(), "can't be empty"
+type TimeSpan = Duration where it > 0s, "has to be above zero"
+
+pub data ByteCount { bytes: Int }
+
+ByteCount is Shown, FromText {
+  misfit = "must be a size above zero, such as 500M or 2G"
+
+  fn text(self) -> Text { "{@bytes}" }
+
+  fn read(text: Str) -> ByteCount? {
+    bytes = try settings.SizeBase.binary.parse_size(text)
+    if bytes > 0 { ByteCount { bytes } } else { none }
+  }
+}
+
+pub table Mistake | message: LogLine {
+  no_command      | "a command to run is needed after the corpus"
+  late_option     | "options go before the corpus"
+  folder_as_input | "a folder can't be the standard input, so write \{sample} in the command"
+  names_corpus    | "the command would read the whole corpus. Write \{sample} in its place"
+  reversed_sizes  | "--smallest is above --largest"
+}
+
+pub fn Options.split(self) -> Split? {
+  if @starts_with is some(marker) { return :marker(marker) }
+  if @paragraphs { :paragraphs } else { none }
+}
+
+pub fn Options.command_words(self) -> List<Text> {
+  var words = @command.texts()
+  if words.first() == "--" { words.remove(0) }
+
+  program = words.first() else fail Mistake.no_command
+  if program.starts_with("-") { fail Mistake.late_option }
+  if not names_sample(words) and words[1..].has(@corpus.text()) { fail Mistake.names_corpus }
+  words
+}
+
+pub fn Options.plan(self, command: [Text], corpus: Corpus, available_memory: Int) -> Plan {
+  if corpus.is_folder() and not names_sample(command) { fail Mistake.folder_as_input }
+  if @smallest is some(low) and @largest is some(high) and low > high {
+    fail Mistake.reversed_sizes
+  }
+
+  total = corpus.lengths.size
+  largest = min(@largest else max(samples.default_largest(total), @smallest else 1), total)
+  smallest = min(@smallest else samples.default_smallest(largest), largest)
+  Plan {
+    command,
+    sample_name: sample_name(@corpus.text()),
+    sizes: samples.sizes(smallest, largest),
+    limits: Limits {
+      microseconds: @time_limit.micros(),
+      memory: @memory_limit?.bytes else available_memory / 2,
+    },
+  }
+}
+
+// Keeps the corpus's extension, which a script may go by, but nothing that a shell would interpret.
+fn sample_name(corpus_path: Str) -> Text {
+  (_, some(extension)) = corpus_path.cut_last('.') else return "sample"
+  is_plain = not extension.is_empty() and extension.bytes.all(c => c.is_letter() or c.is_digit())
+  if is_plain { "sample.{extension}" } else { "sample" }
+}
+
+expect sample_name("my texts/news.2020.jsonl") == "sample.jsonl"
+expect sample_name(each("news", ".", "../texts", "v1.2/texts/", "a.b c")) == "sample"

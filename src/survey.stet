@@ -1,0 +1,105 @@
+// Runs the command on one sample after another, until one doesn't complete.
+import io
+import system
+import unix
+import ./corpus { Corpus }
+import ./meter { Limits, Measurement }
+import ./runs { Run }
+import ./samples { Draw, Sample }
+
+// Stands for the sample's path in the command. It isn't `{}`, which scripts often contain.
+pub const placeholder = `{sample}`
+
+// Quick runs are the noisiest and cost the least, so a sample is run again within these bounds.
+const max_repeats = 3
+const repeat_budget = 2s
+
+pub data Plan {
+  command: List<Text>,
+  sample_name: Text,  // of the file or folder that the command is given
+  sizes: List<Size>,
+  limits: Limits,
+}
+
+pub data Survey {
+  runs: List<Run> = [],
+  errors: Text = "",            // the end of the last run's standard error
+  no_room_for: Sample? = none,  // the sample that wasn't tried, for lack of disk space
+}
+
+pub fn names_sample(command: [Text]) -> Bool { command.any(word => word.contains(placeholder)) }
+
+// Calls `on_run` as soon as each sample has been measured.
+pub fn conduct(corpus: Corpus, draw: Draw, plan: Plan, on_run: fn(Run)) -> Survey {
+  var survey = Survey {}
+  for size in plan.sizes {
+    sample = draw.sample(size)
+    if not has_room(sample, corpus.is_folder()) { return Survey { ..survey, no_room_for: sample } }
+
+    measurement = measure_repeatedly(corpus, draw.members(size), plan)
+    run = Run {
+      sample,
+      ending: measurement.ending,
+      seconds: F64(measurement.microseconds) / 1e6,
+      memory: F64(measurement.memory),
+    }
+
+    on_run(run)
+    survey.runs.push(run)
+    survey.errors = measurement.errors
+    if run.ending is not :completed { break }
+  }
+
+  survey
+}
+
+// A sample may take half of what's free, so that the command and other programs can still write.
+fn has_room(sample: Sample, is_folder: Bool) -> Bool {
+  place = io.temp_folder()
+  space = match FileInfo.disk_space(place) {
+    :ok(space) => space
+    :failed(reason) => fail io.error(place, reason)
+  }
+
+  // A file system that doesn't count its bytes or its files gives a total of 0.
+  files = if is_folder { sample.documents } else { 1 }
+  (space.total == 0 or sample.bytes + files * 4096 <= space.available / 2)
+    and (space.files == 0 or files <= space.files_free / 2)
+}
+
+fn measure_repeatedly(corpus: Corpus, members: [Int], plan: Plan) -> Measurement {
+  started = Clock.monotonic()
+  var combined = measure_once(corpus, members, plan)
+  for _ in 1..max_repeats {
+    if combined.ending is not :completed or Clock.monotonic() - started >= repeat_budget { break }
+    combined = combine(combined, measure_once(corpus, members, plan))
+  }
+
+  combined
+}
+
+// Other programs only ever slow a run down, and polling only ever misses a peak. So the shortest
+// time and the highest peak are the nearest to the truth.
+fn combine(earlier: Measurement, later: Measurement) -> Measurement {
+  // An unfinished run never lends its figures to a completed one.
+  claim if later.ending is not :completed { result == later }
+
+  if later.ending is not :completed { return later }
+  Measurement {
+    ..later,
+    microseconds: min(earlier.microseconds, later.microseconds),
+    memory: max(earlier.memory, later.memory),
+  }
+}
+
+// Each run gets a new copy, since the last one may have edited its sample or cached results there.
+fn measure_once(corpus: Corpus, members: [Int], plan: Plan) -> Measurement {
+  io.with_temp_folder(folder => {
+    path: Path = "{folder}/{plan.sample_name}"
+    corpus.write_sample(members, path)
+    if not names_sample(plan.command) { return meter.measure(plan.command, path, plan.limits) }
+
+    full_path = io.real_path(path)
+    meter.measure(plan.command.map(word => word.replace(placeholder, full_path)), none, plan.limits)
+  })
+}
