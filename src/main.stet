@@ -11,6 +11,7 @@ import ./options { Options }
 import ./report
 import ./samples { Draw }
 import ./survey
+import ./verdict { Outlook }
 
 fn available_memory() -> Int {
   match Machine.memory() {
@@ -29,9 +30,12 @@ fn run(given: Options) -> u8 {
 
   Console.print(report.heading(draw.whole(), texts.skipped, plan.limits))
   results = survey.conduct(texts, draw, plan, run => Console.print(report.run_row(run)))
-  io.write_stdout(report.interruption(results))
+  outlook = Outlook.new(results.runs, given.capacity(available))
+  io.write_stdout(report.interruption(results) + report.conclusion(outlook, draw))
 
-  if results.runs.any(run => run.ending is :failed(_)) { 1 } else { 0 }
+  has_failed = results.runs.any(run => run.ending is :failed(_))
+  has_answer = outlook.has_curves() or outlook.full_run(draw.whole()) is not none
+  if has_answer and not has_failed { 0 } else { 1 }
 }
 
 fn run_and_report_failure(given: Options) -> u8 {

@@ -60,11 +60,87 @@ test "samples grow until a limit stops one" with scenarios {
   })
 }
 
+// The true costs are 1,000 s and 19.8 MiB, and 600 s would be enough for 7,745 documents.
+test "a quadratic script's report" with scenarios {
+  with_tool(() => {
+    expect forecast_of("pairs", "--time-limit 20s --deadline 10m").stdout.ends_with("""
+      Predicting the time for 1,280 documents (27.5 KiB), which was 16.4 s:
+        curve        predicted  miss  whole corpus
+        constant         80 ms   99%        20.0 s
+        square root     582 ms   96%        20.0 s
+        linear           2.8 s   83%        24.0 s
+        n log n          3.8 s   77%        39.3 s
+        quadratic       16.4 s    0%      16.7 min  in the forecast
+        cubic           38.7 s  136%         2.7 h
+        power law       16.4 s    0%      16.7 min  in the forecast
+
+      Predicting the memory for 1,280 documents (27.5 KiB), which was 11.3 MiB:
+        curve        predicted  miss  whole corpus
+        constant      10.3 MiB    8%      11.3 MiB  in the forecast
+        square root   10.9 MiB    3%      13.8 MiB  in the forecast
+        linear        11.2 MiB    0%      19.8 MiB  in the forecast
+        n log n       11.3 MiB    1%      21.5 MiB  in the forecast
+        quadratic     11.2 MiB    0%      19.8 MiB  in the forecast
+        cubic         10.3 MiB    8%       500 MiB  in the forecast
+        power law     11.2 MiB    0%      19.8 MiB  in the forecast
+
+      Forecast for the whole corpus, 7.8 times that sample:
+        time    13.9 min to 20.0 min
+        memory  11.3 MiB to 719 MiB
+
+      The whole corpus is unlikely to fit in 8.0 GiB of memory and 10.0 min.
+      Biggest sample likely to fit: 7,148 documents (154 KiB).
+
+      """)
+  })
+}
+
+// Each document takes 2 MiB, so 8 GiB holds 4,091 of them, and 64 GiB holds them all.
+test "memory decides the biggest sample" with scenarios {
+  with_tool(() => {
+    expect forecast_of("hoard").stdout.ends_with("""
+      The whole corpus is unlikely to fit in 8.0 GiB of memory.
+      Biggest sample likely to fit: 3,634 documents (78.1 KiB).
+
+      """)
+    expect forecast_of("hoard", "--machine-memory 64G").stdout.ends_with("""
+      The whole corpus is likely to fit in 64.0 GiB of memory.
+      Biggest sample likely to fit: 10,000 documents (215 KiB).
+
+      """)
+  })
+}
+
+test "too few completed samples give lower bounds, and no forecast" with scenarios {
+  with_tool(() => {
+    result = forecast_of("pairs", "--time-limit 100ms")
+    expect result.exit_code == 1
+    expect result.stdout.ends_with("""
+      A forecast needs 4 completed samples. For the whole corpus:
+        time    at least 100 ms
+        memory  at least 10.0 MiB
+
+      The whole corpus may or may not fit in 8.0 GiB of memory.
+      Biggest sample likely to fit: 40 documents (880 B).
+
+      """)
+  })
+}
+
+test "a corpus that was run whole is measured, not forecast" with scenarios {
+  with_tool(() => {
+    result = forecast_of("tally", "--smallest 99999")
+    expect result.exit_code == 0
+    expect result.stdout.contains("needs no forecast:\n  time    10.1 s\n  memory  19.8 MiB\n")
+  })
+}
+
 test "a command that fails has its errors shown" with scenarios {
   with_tool(() => {
     result = forecast_of("fragile")
     expect result.exit_code == 1
     expect result.stdout.contains("On 320 documents (6.9 KiB), the command exited with code 1.\n")
+    expect result.stdout.ends_with("likely to fit: 319 documents (6.9 KiB).\n")
     expect result.stdout.contains("KeyError") and not result.stdout.contains("\u{1b}")
   })
 }

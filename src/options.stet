@@ -6,6 +6,7 @@ import ./documents { Split }
 import ./meter { Limits }
 import ./samples
 import ./survey { Plan, names_sample }
+import ./verdict { Capacity }
 
 // Runs COMMAND on growing samples of CORPUS, and forecasts the time and memory of the full run.
 //
@@ -21,14 +22,17 @@ pub data Options {
   // stop a run that uses more, such as 2G (half of what's free by default)
   memory_limit: ByteCount?,
   smallest: Documents?,  // documents in the first sample (up to 10 by default)
-  largest: Documents?,   // documents in the last sample (a quarter of the corpus by default)
-  seed: Int = 1,         // chooses the samples
+  largest: Documents?,  // documents in the last sample (a quarter of the corpus by default)
+  machine_memory: ByteCount?,  // the memory that the full run may use (what's free by default)
+  deadline: TimeSpan?,  // the time that the full run may take, such as 8h (no limit by default)
+  seed: Int = 1,  // chooses the samples
 } where not (paragraphs and starts_with is not none), "give --paragraphs or --starts-with, not both"
 
 pub Options is cli.Cli {
   corpus as "CORPUS"
   command as "COMMAND"
   starts_with as "--starts-with TEXT"
+  machine_memory as "--machine-memory SIZE"
   memory_limit as "--memory-limit SIZE"
 }
 
@@ -89,6 +93,13 @@ pub fn Options.plan(self, command: [Text], corpus: Corpus, available_memory: Int
       microseconds: @time_limit.micros(),
       memory: @memory_limit?.bytes else available_memory / 2,
     },
+  }
+}
+
+pub fn Options.capacity(self, available_memory: Int) -> Capacity {
+  Capacity {
+    memory: F64(@machine_memory?.bytes else available_memory),
+    seconds: if @deadline is some(deadline) { deadline.float_seconds() } else { none },
   }
 }
 

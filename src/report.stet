@@ -1,10 +1,13 @@
 // Words the results for the user.
 import printf
+import unicode
 import ./curves { Amount }
+import ./forecast { Forecast, Standing }
 import ./meter { Limits }
-import ./runs { Run }
-import ./samples { Sample }
+import ./runs { Resource, Run }
+import ./samples { Draw, Sample }
 import ./survey { Survey }
+import ./verdict { Capacity, Outlook, Verdict }
 
 // The lines that are printed before the first run.
 pub fn heading(whole: Sample, skipped: Size, limits: Limits) -> Text {
@@ -52,6 +55,90 @@ pub fn interruption(survey: Survey) -> Text {
   text
 }
 
+// What the whole corpus needs, and how much of it fits.
+pub fn conclusion(outlook: Outlook, draw: Draw) -> Text {
+  whole = draw.whole()
+  biggest = if outlook.biggest_sample(draw) is some(sample) { sample_text(sample) } else { "none" }
+  needs(outlook, whole)
+    + "\nThe whole corpus {verdict_text(outlook.verdict(whole))} {capacity_text(outlook.capacity)}.\n"
+    + "Biggest sample likely to fit: {biggest}.\n"
+}
+
+fn needs(outlook: Outlook, whole: Sample) -> Text {
+  if outlook.full_run(whole) is some(run) {
+    title = "The whole corpus was run, so it needs no forecast:"
+    return summary(title, time_text(run.seconds), bytes_text(run.memory))
+  }
+
+  time = range_text(outlook.time, whole)
+  memory = range_text(outlook.memory, whole)
+  if not outlook.has_curves() {
+    title = "A forecast needs {forecast.samples_needed} completed samples. For the whole corpus:"
+    return summary(title, time, memory)
+  }
+
+  largest = outlook.runs.last_where(run => run.ending is :completed) else panic("curves need runs")
+  reach = number_text(runs.size_of(whole) / runs.size_of(largest.sample))
+  curve_table(outlook.time, largest, whole)
+    + curve_table(outlook.memory, largest, whole)
+    + summary("Forecast for the whole corpus, {reach} times that sample:", time, memory)
+}
+
+fn summary(title: Str, time: Str, memory: Str) -> Text {
+  "\n{title}\n  time    {time}\n  memory  {memory}\n"
+}
+
+fn curve_table(growth: Forecast, largest: Run, whole: Sample) -> Text {
+  resource = growth.resource
+  var rows: List<List<Text>> = [["", "curve", "predicted", "miss", "whole corpus"]]
+  for candidate in growth.candidates {
+    rows.push([
+      "",
+      candidate.curve.title,
+      amount_text(candidate.predicted, resource),
+      "{(candidate.miss * 100.0).to_fixed(0)}%",
+      amount_text(growth.estimate(candidate, whole), resource),
+      standing_text(growth.standing(candidate)),
+    ])
+  }
+
+  measured = amount_text(largest.used(resource), resource)
+  "\nPredicting the {resource} for {sample_text(largest.sample)}, which was {measured}:\n"
+    + unicode.format_table(rows, [:left, :left, :right, :right, :right])
+}
+
+table standing_text(standing: Standing) -> Str {
+  :covered  => "in the forecast"
+  :worse    => ""
+  :outgrown => "ruled out by the unfinished run"
+}
+
+table verdict_text(verdict: Verdict) -> Str {
+  :fits    => "is likely to fit in"
+  :unsure  => "may or may not fit in"
+  :too_big => "is unlikely to fit in"
+}
+
+fn range_text(growth: Forecast, whole: Sample) -> Text {
+  range = growth.range(whole)
+  low = amount_text(range.low, growth.resource)
+  if range.high.is_finite() { return "{low} to {amount_text(range.high, growth.resource)}" }
+  if growth.candidates.is_empty() { return "at least {low}" }
+  "at least {low}. The unfinished run outgrew the best curves, so there's no upper end"
+}
+
+fn capacity_text(capacity: Capacity) -> Text {
+  memory = "{bytes_text(capacity.memory)} of memory"
+  if capacity.seconds is some(seconds) { "{memory} and {time_text(seconds)}" } else { memory }
+}
+
+fn amount_text(amount: Amount, resource: Resource) -> Text {
+  match resource {
+    :time => time_text(amount)
+    :memory => bytes_text(amount)
+  }
+}
+
 fn sample_text(sample: Sample) -> Text {
   noun = if sample.documents == 1 { "document" } else { "documents" }
   "{sample.documents.with_commas()} {noun} ({bytes_text(F64(sample.bytes))})"
@@ -82,3 +169,9 @@ fn bytes_text(bytes: Amount) -> Text {
 fn number_text(number: F64) -> Text {
   if number < 99.95 { number.to_fixed(1) } else { number.to_fixed(0).with_commas() }
 }
+
+expect [0.0, 0.9996, 99.96, 600.0, 7200.0, 864_000.0, 1e12].map(seconds => time_text(seconds))
+  == ["0 ms", "1.0 s", "100 s", "10.0 min", "2.0 h", "10.0 days", "31,688 years"]
+
+expect [1023.0, 1536.0, 5e9, 1e20].map(bytes => bytes_text(bytes))
+  == ["1023 B", "1.5 KiB", "4.7 GiB", "88,818 PiB"]

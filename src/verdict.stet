@@ -23,6 +23,13 @@ pub fn Outlook.new(runs: [Run], capacity: Capacity) -> Outlook {
   Outlook { runs, capacity, time: Forecast.new(runs, :time), memory: Forecast.new(runs, :memory) }
 }
 
+pub fn Outlook.has_curves(self) -> Bool { not @time.candidates.is_empty() }
+
+// The run of the whole corpus, if the samples grew that far and it completed.
+pub fn Outlook.full_run(self, whole: Sample) -> Run? {
+  @runs.last_where(run => run.ending is :completed and run.sample == whole)
+}
+
 // Whether the run was seen to fail, or to use up the machine's memory or the user's time.
 spec fn did_not_fit(run: Run, capacity: Capacity) -> Bool {
   run.ending is :failed(_)
