@@ -1,0 +1,149 @@
+#!/usr/bin/env python3
+"""Runs the built program on real commands, for what only the operating system can show."""
+import json
+import os
+import re
+import signal
+import subprocess
+import sys
+import time
+from pathlib import Path
+
+SCRATCH = Path("scratch").resolve()
+SCRATCH.mkdir()
+os.environ["TMPDIR"] = str(SCRATCH)
+LINES = [f"document {n} {'word ' * (n % 7)}\n" for n in range(2000)]
+Path("news.txt").write_text("".join(LINES))
+ONE_SAMPLE = ["--smallest", "5", "--largest", "5", "news.txt"]
+
+
+def python(code, *arguments):
+    return [sys.executable, "-S", "-c", "import os, sys, time\n" + code, *arguments]
+
+
+def willitfit(*arguments, code):
+    result = subprocess.run([os.environ["PROGRAM"], *arguments], capture_output=True, text=True)
+    assert result.returncode == code and not result.stderr, result
+    assert not list(SCRATCH.iterdir()), "a sample was left behind"
+    return result.stdout
+
+
+def mebibytes_needed(report):
+    return float(re.search(r"memory  at least ([\d.]+) MiB", report)[1])
+
+
+def assert_gone(pid_file):
+    for pid in Path(pid_file).read_text().split():
+        assert not Path("/proc", pid).exists(), f"process {pid} is still running"
+
+
+def test_samples_of_a_file_are_nested_and_whole():
+    record = "import json; print(json.dumps(sys.stdin.readlines()), file=open('seen', 'a'))"
+    willitfit("news.txt", *python(record), code=0)
+    seen = [json.loads(line) for line in open("seen")]
+    assert sorted({len(sample) for sample in seen}) == [10, 20, 40, 80, 160, 320, 500]
+    for smaller, larger in zip(seen, seen[1:]):
+        assert set(smaller) <= set(larger) <= set(LINES) and len(set(larger)) == len(larger)
+
+
+def test_a_command_that_wrecks_its_sample_leaves_the_corpus_alone():
+    names = [b"texts/%d/caf\xe9 %d.txt" % (n % 3, n) for n in range(40)]
+    for name in names:
+        os.makedirs(os.path.dirname(name), exist_ok=True)
+        with open(name, "wb") as file:
+            file.write(name[6:])
+
+    wreck = 'cd "$1"; for f in */*; do [ "$(cat "$f")" = "$f" ] || exit 1; echo > "$f"; done'
+    willitfit("texts/", "--", "sh", "-c", wreck, "sh", "{sample}", code=0)
+    assert all(open(name, "rb").read() == name[6:] for name in names)
+
+
+def test_arguments_arrive_unchanged():
+    check = r"assert sys.argv[1:] == ['', '--seed', '{} \"a b\"', 'caf\udce9'], sys.argv"
+    report = willitfit(*ONE_SAMPLE, *python(check, "", "--seed", '{} "a b"', b"caf\xe9"), code=1)
+    assert "failed" not in report, report
+
+
+def test_the_time_limit_kills_even_a_process_that_ran_away():
+    script = "setsid sh -c 'echo $$ >> timed; exec sleep 100' & echo $$ >> timed; trap '' TERM; wait"
+    report = willitfit("--time-limit", "2s", "news.txt", "sh", "-c", script, code=1)
+    assert "stopped by the time limit" in report, report
+    assert len(Path("timed").read_text().split()) == 2
+    assert_gone("timed")
+
+
+def test_the_memory_limit_adds_up_processes_and_their_orphans():
+    workers = """
+for _ in range(3):
+    if os.fork() == 0:
+        if os.fork(): os._exit(0)
+        print(os.getpid(), file=open('hungry', 'a'))
+        held = b'x' * (60 << 20)
+        break
+time.sleep(100)"""
+    report = willitfit("--memory-limit", "150M", "news.txt", *python(workers), code=1)
+    assert "stopped by the memory limit" in report, report
+    assert_gone("hungry")
+
+
+def test_shared_and_reserved_memory_is_not_counted_again():
+    sharing = """
+import mmap, subprocess
+reserved = mmap.mmap(-1, 1 << 30)
+held = b'x' * (100 << 20)
+for _ in range(100): subprocess.run(['true'])
+for _ in range(3):
+    if os.fork() == 0: time.sleep(0.3); os._exit(0)
+for _ in range(3): os.wait()"""
+    report = willitfit("--memory-limit", "150M", *ONE_SAMPLE, *python(sharing), code=1)
+    assert "stopped by" not in report and "failed" not in report, report
+    assert 100 < mebibytes_needed(report) < 130, report
+
+
+def test_a_flood_of_output_does_not_block_the_command():
+    flood = "head -c 50000000 /dev/zero; yes | head -c 50000000 >&2; echo the end >&2; exit 7"
+    report = willitfit("news.txt", "sh", "-c", flood, code=1)
+    assert "exited with code 7" in report and "  | the end\n" in report, report
+
+
+def test_a_signal_stops_the_command_and_removes_its_sample():
+    for number in [signal.SIGINT, signal.SIGTERM, signal.SIGHUP]:
+        pids = Path(f"signaled{number}")
+        command = ["sh", "-c", f"sleep 100 & echo $$ $! > ready; mv ready {pids}; wait"]
+        tool = subprocess.Popen(
+            [os.environ["PROGRAM"], "news.txt", *command],
+            stdout=subprocess.DEVNULL,
+            preexec_fn=lambda: signal.signal(number, signal.SIG_DFL),
+        )
+        while not pids.exists():
+            assert tool.poll() is None
+            time.sleep(0.01)
+
+        tool.send_signal(number)
+        assert tool.wait() == -number
+        assert_gone(pids)
+        assert not list(SCRATCH.iterdir())
+
+
+# The tool's index of these documents is larger than the command, and mustn't hide its peak.
+def test_memory_is_forecast_for_two_million_documents():
+    with open("big.txt", "w") as file:
+        file.writelines(f"document {n:07}\n" for n in range(2_000_000))
+
+    hoard = "held = b'x' * (4096 * len(sys.stdin.readlines()))"
+    options = ["--smallest", "500", "--largest", "32000", "--machine-memory", "1G", "big.txt"]
+    report = willitfit(*options, *python(hoard), code=0)
+    assert float(re.search(r" 500 .* ([\d.]+) MiB\n", report)[1]) < 25, report
+
+    # The full run would hold 7.6 GiB, and 1 GiB is enough for about 259,000 documents.
+    low, high = re.search(r"memory  ([\d.]+) GiB to ([\d.]+) GiB", report).groups()
+    assert 3 < float(low) < 7.6 < float(high) < 25, report
+    assert "is unlikely to fit in 1.0 GiB" in report, report
+    biggest = int(re.search(r"likely to fit: ([\d,]+)", report)[1].replace(",", ""))
+    assert 130_000 < biggest < 259_000, report
+
+
+for name, test in list(globals().items()):
+    if name.startswith("test_"):
+        print(name, flush=True)
+        test()
