@@ -57,9 +57,11 @@ fn main() -> u8 {
 
   given = cli.read<Options>("willitfit") catch e { return cli.report(e) }
 
-  // The long grace period is for removing a sample of very many files.
-  (exit_code, received) =
-    sockets.until_signal([:int, :term, :hup], 10m, () => run_and_report_failure(given))
+  (exit_code, received) = sockets.until_signal(
+    [:int, :term, :hup],
+    survey.removal_time,
+    () => run_and_report_failure(given),
+  )
   if received is some(signal) { Signals.exit_with_signal(signal) }
   exit_code
 }

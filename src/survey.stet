@@ -1,6 +1,8 @@
 // Runs the command on one sample after another, until one doesn't complete.
+import file_details
 import io
 import system
+import tasks
 import unix
 import ./corpus { Corpus }
 import ./meter { Limits, Measurement }
@@ -13,6 +15,9 @@ pub const placeholder = `{sample}`
 // Quick runs are the noisiest and cost the least, so a sample is run again within these bounds.
 const max_repeats = 3
 const repeat_budget = 2s
+
+// How long removing a sample of very many files may take.
+pub const removal_time = 10m
 
 pub data Plan {
   command: List<Text>,
@@ -94,7 +99,7 @@ fn combine(earlier: Measurement, later: Measurement) -> Measurement {
 
 // Each run gets a new copy, since the last one may have edited its sample or cached results there.
 fn measure_once(corpus: Corpus, members: [Int], plan: Plan) -> Measurement {
-  io.with_temp_folder(folder => {
+  with_scratch_folder(folder => {
     path: Path = "{folder}/{plan.sample_name}"
     corpus.write_sample(members, path)
     if not names_sample(plan.command) { return meter.measure(plan.command, path, plan.limits) }
@@ -102,4 +107,23 @@ fn measure_once(corpus: Corpus, members: [Int], plan: Plan) -> Measurement {
     full_path = io.real_path(path)
     meter.measure(plan.command.map(word => word.replace(placeholder, full_path)), none, plan.limits)
   })
+}
+
+// Like `io.with_temp_folder`, which gives up 5 s after a signal, too soon to remove a large sample.
+fn with_scratch_folder<T: Owned, E>(work: fn(Path) -> T fails E | io.Error) -> T {
+  folder: Path = "{io.temp_folder()}/willitfit-{Random.below(1 << 62)}"
+  file_details.make_folder(folder, 0o700, durable: false)
+  outcome = work(folder) catch e {
+    remove_scratch_folder(folder)
+    fail e
+  }
+
+  remove_scratch_folder(folder)
+  outcome
+}
+
+fn remove_scratch_folder(folder: Path) {
+  tasks.uncanceled(removal_time, () => io.remove_tree(folder, durable: false)) catch e {
+    Log.line("willitfit: a sample couldn't be removed: {e}")
+  }
 }
