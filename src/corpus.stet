@@ -48,6 +48,7 @@ fn open_file(path: Path, split: Split) -> Corpus {
 
   var reader = file.reader(), splitter = Splitter.new(split)
   while reader.read_until('\n') is some(line) {
+    stop_if_canceled(path)
     splitter.add_line(line, reader.position() - splitter.bytes_taken)
   }
 
@@ -60,6 +61,7 @@ fn open_file(path: Path, split: Split) -> Corpus {
 fn open_folder(path: Path) -> Corpus {
   var names = List<Text>(), lengths = List<Size>(), skipped = 0
   file_trees.walk_in(io.Folder.open_to_read(path), entry => {
+    stop_if_canceled(path)
     if entry.name.starts_with(".") { return :skip }
 
     if entry.event is :failed(reason) { fail file_trees.error_at(entry, reason) }
@@ -95,7 +97,7 @@ fn copy_ranges(from: Path, expected: io.Stat, offsets: [Size], members: [Int], t
   source = io.open(from)
   file_changes.write_from(io.create_new(to, replacing: none), 0, (edit sample) => {
     for position in members {
-      if not tasks.yield_now() { fail io.error(to, :canceled) }
+      stop_if_canceled(from)
       start = offsets[position]
       source.read_with(start, offsets[position + 1] - start, chunk => sample.add(chunk))
     }
@@ -110,7 +112,7 @@ fn copy_files(from: Path, names: [Text], lengths: [Size], members: [Int], to: Pa
   sample = io.Folder.open_or_create(to)
   var last_parent = ""
   for position in members {
-    if not tasks.yield_now() { fail io.error(to, :canceled) }
+    stop_if_canceled(from)
     name = names[position]
     if name.cut_last('/') is (parent, some(_)) and parent != last_parent {
       sample.make_folders(parent, durable: false)
@@ -127,4 +129,9 @@ fn copy_files(from: Path, names: [Text], lengths: [Size], members: [Int], to: Pa
 
     if copied != lengths[position] { fail Problem.changed }
   }
+}
+
+// Reading files never waits, so a long loop has to ask whether there's been a signal.
+fn stop_if_canceled(path: Path) {
+  if not tasks.yield_now() { fail io.error(path, :canceled) }
 }

@@ -134,3 +134,13 @@ test "a folder that can't be sampled is refused" {
   Fs.denied = ["texts/c"]
   expect Corpus.open("texts", none) fails io.Error { reason: :denied, .. }
 }
+
+test "listing the documents stops when its task is canceled" {
+  make_folder_corpus()
+  io.save("corpus", "one\ntwo\n")
+  tasks.limit_waits(1s, () => {
+    _ = tasks.sleep(2s)
+    expect Corpus.open("texts", none) fails io.Error { reason: :canceled, .. }
+    expect Corpus.open("corpus", none) fails io.Error { reason: :canceled, .. }
+  })
+}
