@@ -62,6 +62,11 @@ fn Candidate.leeway(self, sample: Sample) -> F64 {
 }
 
 fn Forecast.has_outgrown(self, candidate: Candidate) -> Bool {
+  // Only an unfinished run can rule a curve out.
+  claim if result {
+    any run in @runs { run.ending is not :completed }
+  }
+
   @runs.any(run => {
     allowed = candidate.fit.at(size_of(run.sample)) * candidate.leeway(run.sample)
     run.ending is not :completed and run.used(@resource) > allowed + @resource.resolution
@@ -75,6 +80,8 @@ pub fn Forecast.standing(self, candidate: Candidate) -> Standing {
 
 // What one curve expects a sample to need.
 pub fn Forecast.estimate(self, candidate: Candidate, sample: Sample) -> Amount {
+  claim result >= candidate.fit.at(size_of(sample))
+
   max(candidate.fit.at(size_of(sample)), lower_bound(@runs, @resource, sample))
 }
 

@@ -29,7 +29,9 @@ pub fn completed_points(runs: [Run], resource: Resource) -> List<Point> {
   claim result.size == runs.count(run => run.ending is :completed)
   claim every point in result {
     any run in runs {
-      run.ending is :completed and point.cost == run.used(resource)
+      run.ending is :completed
+        and point.size == size_of(run.sample)
+        and point.cost == run.used(resource)
     }
   }
 
