@@ -69,8 +69,8 @@ fn read_status(id: Int) -> Status? {
   // A process that's exiting, or that belongs to the kernel, has no lines about memory.
   Status {
     parent: try field(text, "PPid:"),
-    address_space: kilobytes(text, "VmSize:"),
-    in_use: kilobytes(text, "VmRSS:") + kilobytes(text, "VmSwap:"),
+    address_space: memory_field(text, "VmSize:"),
+    in_use: memory_field(text, "VmRSS:") + memory_field(text, "VmSwap:"),
   }
 }
 
@@ -78,7 +78,7 @@ fn read_status(id: Int) -> Status? {
 // forked workers do.
 fn read_share(id: Int) -> Int? {
   text = try read_details("/proc/{id}/smaps_rollup")
-  kilobytes(text, "Pss:") + kilobytes(text, "SwapPss:")
+  memory_field(text, "Pss:") + memory_field(text, "SwapPss:")
 }
 
 // Returns none if the process has exited, or is hidden from this user. One that exits between the
@@ -87,7 +87,12 @@ fn read_details(path: Path) -> List<u8>? {
   io.read(path) catch io.Error { reason: :missing | :denied | :other, .. } { return none }
 }
 
-fn kilobytes(text: [u8], name: Str) -> Int { (field(text, name) else 0) * 1024 }
+// Reads a figure that's given in kilobytes. No address space is larger than 2^57 bytes.
+fn memory_field(text: [u8], name: Str) -> Int {
+  count = field(text, name) else return 0
+  if not 0 <= count <= 1 << 47 { fail io.error("/proc", :invalid) }
+  count * 1024
+}
 
 fn field(text: [u8], name: Str) -> Int? {
   line = try text.split('\n').first_where(line => line.starts_with(name))

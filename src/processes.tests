@@ -66,3 +66,9 @@ test "a process that takes over an old ID is counted" {
   set_process(7, parent: 10, resident: 300, share: 300)
   expect gauge.settled_kilobytes() == 300
 }
+
+test "an impossible figure fails the reading" {
+  var gauge = new_gauge()
+  set_process(11, parent: 10, resident: 1, share: 1, swapped: 22_337_203_685_477_580)
+  expect gauge.take_reading() fails io.Error { reason: :invalid, .. }
+}
