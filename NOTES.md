@@ -18,3 +18,30 @@
 5. I'm never told that a sample fits when it, or a smaller one, has been seen not to.
 6. My script is stopped at its limits, with every process that it started.
 7. My corpus is never changed, and no sample is left on my disk.
+
+## Other rules that a user would notice
+- In a folder, hidden files and folders aren't documents. Nor are links and special files, which the
+  report counts. A sample keeps the subfolders and names of its files.
+- In a file, blank lines belong to the document before them. Text before the first `--starts-with`
+  marker is a document like any other, so a header isn't in every sample.
+- A file with a NUL in its first 4 KiB is refused, as compressed or UTF-16.
+- A sample's documents are in the corpus's order, and its name is `sample` with the corpus's
+  extension.
+- If the corpus is seen to change between runs, the program stops with no forecast.
+- A sample that would take over half of the temporary folder's free space isn't tried, and the
+  forecast is made from the smaller ones.
+- A sample is run up to three times, while that has taken under 2 s. The shortest time and the
+  highest memory count.
+- Time is elapsed time. Memory is what the command's processes together hold in RAM or swap, with
+  shared pages counted once, and is never measured as less than about 2 MB in a completed run.
+- Limits are checked every 10 ms, or less often for several huge processes, so a run can overshoot.
+- When the command exits, whatever it left in the background is killed.
+- A failed run ends the sampling, and counts as a lower bound too.
+- Curves are fitted to a sample's bytes, not its count of documents. A steeper than linear term is
+  left out of a curve while it's too small to tell from noise.
+- The top of a range allows for 10 ms and 0.5 MB of unseen growth for each largest sample's worth
+  of text.
+- If an unfinished run has outgrown all of the best curves, the forecast has no upper end.
+- Sizes are powers of 1,024, so `2G` is 2 GiB.
+- SIGKILL gives no chance to clean up: the command is killed too, but its sample stays, in a folder
+  named `willitfit-` and a number.

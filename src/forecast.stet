@@ -54,11 +54,14 @@ fn test_curves(points: [Point], resource: Resource) -> List<Candidate> {
   })
 }
 
+// How many times as large a sample is as the one that the curve was tested on, or 1 if it's
+// smaller.
+fn Candidate.reach(self, sample: Sample) -> F64 { max(size_of(sample) / @tested_at, 1.0) }
+
 // The factor by which the curve may be wrong for a sample. Its miss came from looking one doubling
 // ahead, so it's counted again for each doubling from there to the sample.
 fn Candidate.leeway(self, sample: Sample) -> F64 {
-  doublings = max(size_of(sample) / @tested_at, 1.0).log2()
-  1.0 + slack + (@miss + slack) * doublings
+  1.0 + slack + (@miss + slack) * @reach(sample).log2()
 }
 
 fn Forecast.has_outgrown(self, candidate: Candidate) -> Bool {
@@ -105,20 +108,32 @@ pub fn Forecast.range(self, sample: Sample) -> Range {
   claim result.high == F64.infinity()
     or any candidate in @candidates { not @has_outgrown(candidate) }
 
-  least = lower_bound(@runs, @resource, sample)
-  covered = @candidates.filter(candidate => @standing(candidate) is :covered)
-  ranges =
-    covered.map(candidate => widen(@estimate(candidate, sample), candidate.leeway(sample), least))
-  Range {
-    low: ranges.map(range => range.low).min() else least,
-    high: ranges.map(range => range.high).max() else F64.infinity(),
+  var hull: Range? = none
+  for candidate in @candidates {
+    if @standing(candidate) is not :covered { continue }
+    own = @range_of(candidate, sample)
+    wider = hull else own
+    hull = Range { low: min(wider.low, own.low), high: max(wider.high, own.high) }
   }
+
+  hull else Range { low: lower_bound(@runs, @resource, sample), high: F64.infinity() }
 }
 
-fn widen(estimate: Amount, leeway: F64, least: Amount) -> Range {
+// One curve's estimate, with room for error on both sides.
+fn Forecast.range_of(self, candidate: Candidate, sample: Sample) -> Range {
+  claim lower_bound(@runs, @resource, sample) <= result.low
+  claim result.low <= @estimate(candidate, sample) <= result.high
+
+  // Growth that was too slight to measure in the samples still adds up over a large corpus.
+  unseen = @resource.resolution * (candidate.reach(sample) - 1.0)
+  least = lower_bound(@runs, @resource, sample)
+  widen(@estimate(candidate, sample), candidate.leeway(sample), least, unseen)
+}
+
+fn widen(estimate: Amount, leeway: F64, least: Amount, unseen: Amount) -> Range {
   require least <= estimate, leeway >= 1.0
 
   claim least <= result.low <= estimate <= result.high
 
-  Range { low: max(estimate / leeway, least), high: estimate * leeway }
+  Range { low: max(estimate / leeway, least), high: estimate * leeway + unseen }
 }

@@ -14,7 +14,7 @@ test "linear growth gets a range around the truth, at 156 times the largest samp
   forecast = Forecast.new(timed(n => 0.05 + n / 1000.0), :time)
   expect forecast.curves_that_are(:covered) == [:linear, :n_log_n, :quadratic, :power_law]
   range = forecast.range(whole)
-  expect range.low.is_near(1357.0, 1.0) and range.high.is_near(6001.0, 1.0)
+  expect range.low.is_near(1357.0, 1.0) and range.high.is_near(6003.0, 1.0)
 }
 
 test "quadratic growth is found while the linear part is still the larger" {
@@ -32,7 +32,12 @@ test "the largest sample has no say in its own prediction" {
 // A wobble of 0.4 MB could be linear growth, which would come to 60 MB. As a cubic it'd be 1.5 TB.
 test "memory that only wobbles isn't forecast to explode" {
   range = Forecast.new(ladder(_ => 1.0, n => 1e7 + 2e5 * n.sin()), :memory).range(whole)
-  expect 1e7 < range.low and range.high < 1.5e8
+  expect 1e7 < range.low and range.high < 1.7e8
+}
+
+// At 30 bytes a document, the largest sample adds 0.4 MB and the whole corpus 60 MB.
+test "the range allows for growth that was too slight to measure" {
+  expect Forecast.new(ladder(_ => 1.0, _ => 3e6), :memory).range(whole).high > 6.3e7
 }
 
 test "a stopped run changes no curve" (seconds: u16, limit: Resource) {

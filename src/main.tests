@@ -86,7 +86,7 @@ test "a quadratic script's report" with scenarios {
 
       Forecast for the whole corpus, 7.8 times that sample:
         time    13.9 min to 20.0 min
-        memory  11.3 MiB to 719 MiB
+        memory  11.3 MiB to 723 MiB
 
       The whole corpus is unlikely to fit in 8.0 GiB of memory and 10.0 min.
       Biggest sample likely to fit: 7,148 documents (154 KiB).
