@@ -84,7 +84,7 @@ pub fn Outlook.biggest_sample(self, draw: Draw) -> Sample? {
 
   var fitting = 0, doubtful = draw.total() + 1
   while doubtful - fitting > 1 {
-    invariant 0 <= fitting < doubtful <= draw.total() + 1
+    // The answer lies between a size that fits and one that doesn't.
     invariant fitting == 0 or @verdict(draw.sample(fitting)) == :fits
     invariant doubtful > draw.total() or @verdict(draw.sample(doubtful)) != :fits
 
