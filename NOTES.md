@@ -8,6 +8,10 @@
 - **What is "about equally well"?** Here: a curve's miss on the largest completed sample is within
   10 percentage points of the best curve's. A curve that an unfinished run has already outgrown
   doesn't fit, however well it did on that test.
+- **Must rule 7 survive a signal that can't be caught?** Those are SIGKILL, the signals of a crash
+  (ABRT, SEGV, BUS, ILL, FPE, TRAP, SYS and STKFLT), and 32 and 33, which the C library reserves.
+  Today the command is killed too, but its sample stays, in a folder named `willitfit-` and a
+  number. Removing it would take a second process that outlives the program.
 
 ## Rules that must always hold
 1. Each sample contains every document from the smaller samples, and none twice.
@@ -43,5 +47,5 @@
   of text.
 - If an unfinished run has outgrown all of the best curves, the forecast has no upper end.
 - Sizes are powers of 1,024, so `2G` is 2 GiB.
-- SIGKILL gives no chance to clean up: the command is killed too, but its sample stays, in a folder
-  named `willitfit-` and a number.
+- A signal that would end the program first stops the command and removes its sample. One that was
+  ignored when the program started stays ignored.

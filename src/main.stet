@@ -1,7 +1,6 @@
 // willitfit [OPTIONS] CORPUS COMMAND...
 import cli
 import io
-import sockets
 import system
 import tasks
 import unix
@@ -10,6 +9,7 @@ import ./meter
 import ./options { Options }
 import ./report
 import ./samples { Draw }
+import ./signals
 import ./survey
 import ./verdict { Outlook }
 
@@ -57,11 +57,5 @@ fn main() -> u8 {
 
   given = cli.read<Options>("willitfit") catch e { return cli.report(e) }
 
-  (exit_code, received) = sockets.until_signal(
-    [:int, :term, :hup],
-    survey.removal_time,
-    () => run_and_report_failure(given),
-  )
-  if received is some(signal) { Signals.exit_with_signal(signal) }
-  exit_code
+  signals.cancel_on_signal(survey.removal_time, () => run_and_report_failure(given))
 }

@@ -1,5 +1,7 @@
-// Reads from /proc how much memory a command uses, with all the processes that it has started.
+// Reads from /proc how much memory a command uses, with all the processes that it has started,
+// and which signals a process ignores.
 import io
+import unix { SignalKind }
 
 data Status { parent: Int, address_space: Int, in_use: Int }
 
@@ -81,6 +83,13 @@ fn read_share(id: Int) -> Int? {
   memory_field(text, "Pss:") + memory_field(text, "SwapPss:")
 }
 
+// Returns no signals if /proc doesn't show the process.
+pub fn ignored_signals(id: Int) -> List<SignalKind> {
+  text = read_details("/proc/{id}/status") else return []
+  mask = word_after(text, "SigIgn:")?.parse_digits_u64(16) else fail io.error("/proc", :invalid)
+  SignalKind.all.filter(kind => ((mask >> (kind.number - 1)) & 1) == 1)
+}
+
 // Returns none if the process has exited, or is hidden from this user. One that exits between the
 // open and the read gives ESRCH, which is reported as `:other`.
 fn read_details(path: Path) -> List<u8>? {
@@ -94,7 +103,9 @@ fn memory_field(text: [u8], name: Str) -> Int {
   count * 1024
 }
 
-fn field(text: [u8], name: Str) -> Int? {
+fn field(text: [u8], name: Str) -> Int? { (try word_after(text, name)).to_int() }
+
+fn word_after(text: [u8], name: Str) -> [u8]? {
   line = try text.split('\n').first_where(line => line.starts_with(name))
-  (try line.words().get(1)).to_int()
+  line.words().get(1)
 }

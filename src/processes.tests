@@ -72,3 +72,10 @@ test "an impossible figure fails the reading" {
   set_process(11, parent: 10, resident: 1, share: 1, swapped: 22_337_203_685_477_580)
   expect gauge.take_reading() fails io.Error { reason: :invalid, .. }
 }
+
+test "the signals that a process ignores are read from its mask" {
+  io.make_folders("/proc/9")
+  io.save("/proc/9/status", "SigBlk:\t0000000000000002\nSigIgn:\t8000000000000201\n")
+  expect ignored_signals(9) == [:hup, :usr1, :rt30]
+  expect ignored_signals(10) == []
+}

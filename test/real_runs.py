@@ -3,6 +3,7 @@
 import json
 import os
 import re
+import resource
 import signal
 import subprocess
 import sys
@@ -12,6 +13,7 @@ from pathlib import Path
 SCRATCH = Path("scratch").resolve()
 SCRATCH.mkdir()
 os.environ["TMPDIR"] = str(SCRATCH)
+resource.setrlimit(resource.RLIMIT_CORE, (0, 0))  # SIGQUIT would dump core.
 LINES = [f"document {n} {'word ' * (n % 7)}\n" for n in range(2000)]
 Path("news.txt").write_text("".join(LINES))
 ONE_SAMPLE = ["--smallest", "5", "--largest", "5", "news.txt"]
@@ -106,23 +108,44 @@ def test_a_flood_of_output_does_not_block_the_command():
     assert "exited with code 7" in report and "  | the end\n" in report, report
 
 
-def test_a_signal_stops_the_command_and_removes_its_sample():
-    for number in [signal.SIGINT, signal.SIGTERM, signal.SIGHUP]:
-        pids = Path(f"signaled{number}")
-        command = ["sh", "-c", f"sleep 100 & echo $$ $! > ready; mv ready {pids}; wait"]
-        tool = subprocess.Popen(
-            [os.environ["PROGRAM"], "news.txt", *command],
-            stdout=subprocess.DEVNULL,
-            preexec_fn=lambda: signal.signal(number, signal.SIG_DFL),
-        )
-        while not pids.exists():
-            assert tool.poll() is None
-            time.sleep(0.01)
+def start_and_wait_for_command(script, before_start):
+    """Returns the running tool, once its command has started and has listed itself in `pids`."""
+    Path("pids").unlink(missing_ok=True)
+    command = ["sh", "-c", f"{script} & echo $$ $! > ready; mv ready pids; wait"]
+    tool = subprocess.Popen(
+        [os.environ["PROGRAM"], *ONE_SAMPLE, *command],
+        stdout=subprocess.DEVNULL,
+        preexec_fn=before_start,
+    )
+    while not Path("pids").exists():
+        assert tool.poll() is None
+        time.sleep(0.01)
 
+    return tool
+
+
+def test_a_signal_stops_the_command_and_removes_its_sample():
+    names = "INT TERM HUP QUIT XCPU USR1 USR2 ALRM VTALRM PROF IO PWR".split()
+    real_time = range(signal.SIGRTMIN, signal.SIGRTMAX + 1)
+    for number in [*(signal.Signals["SIG" + name] for name in names), *real_time]:
+        tool = start_and_wait_for_command("sleep 100", lambda: signal.signal(number, signal.SIG_DFL))
         tool.send_signal(number)
-        assert tool.wait() == -number
-        assert_gone(pids)
-        assert not list(SCRATCH.iterdir())
+        assert tool.wait() == -number, number
+        assert_gone("pids")
+        assert not list(SCRATCH.iterdir()), number
+
+
+def test_a_signal_that_is_harmless_or_was_ignored_stops_nothing():
+    ignored = [signal.SIGINT, signal.SIGHUP, signal.SIGUSR1, signal.SIGRTMAX]
+    tool = start_and_wait_for_command(
+        "while [ ! -e sent ]; do sleep 0.1; done",
+        lambda: [signal.signal(number, signal.SIG_IGN) for number in ignored],
+    )
+    for number in [*ignored, signal.SIGWINCH, signal.SIGCHLD, signal.SIGCONT, signal.SIGURG]:
+        tool.send_signal(number)
+
+    Path("sent").touch()
+    assert tool.wait() == 1  # One sample is too few for a forecast.
 
 
 # The tool's index of these documents is larger than the command, and mustn't hide its peak.
