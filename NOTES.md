@@ -47,5 +47,5 @@
   of text.
 - If an unfinished run has outgrown all of the best curves, the forecast has no upper end.
 - Sizes are powers of 1,024, so `2G` is 2 GiB.
-- A signal that would end the program first stops the command and removes its sample. One that was
-  ignored when the program started stays ignored.
+- A signal that would end the program first stops the command and removes its sample, and a second
+  Ctrl-C doesn't hurry that. A signal that was ignored when the program started stays ignored.

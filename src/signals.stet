@@ -4,8 +4,9 @@ import tasks
 import unix { SignalKind }
 import ./processes
 
-// The signals that `sockets.until_signal` takes. The others have to be read from a queue.
-const stop_requests: List<SignalKind> = [:int, :term, :hup, :quit, :xcpu]
+// The signals for `sockets.until_signal`. The others are read from a queue. That includes Ctrl-C,
+// since `until_signal` lets a second one end the program in the middle of a removal.
+const stop_requests: List<SignalKind> = [:term, :hup, :quit, :xcpu]
 
 // These don't end a program.
 const harmless: List<SignalKind> = [:winch, :chld, :cont, :tstp]

@@ -135,6 +135,17 @@ def test_a_signal_stops_the_command_and_removes_its_sample():
         assert not list(SCRATCH.iterdir()), number
 
 
+def test_pressing_ctrl_c_again_does_not_cut_the_removal_short():
+    litter = "cd scratch/willitfit-*; seq 40000 | xargs mkdir; cd ../..; sleep 100"
+    tool = start_and_wait_for_command(litter, lambda: signal.signal(signal.SIGINT, signal.SIG_DFL))
+    while tool.poll() is None:
+        tool.send_signal(signal.SIGINT)
+        time.sleep(0.02)
+
+    assert tool.returncode == -signal.SIGINT
+    assert not list(SCRATCH.iterdir())
+
+
 def test_a_signal_that_is_harmless_or_was_ignored_stops_nothing():
     ignored = [signal.SIGINT, signal.SIGHUP, signal.SIGUSR1, signal.SIGRTMAX]
     tool = start_and_wait_for_command(
