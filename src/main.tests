@@ -14,6 +14,16 @@ fn pretend_run(job: Job) -> Measurement {
     return Measurement { ending: :failed("exited with code 1"), microseconds: 1000, memory, errors }
   }
 
+  // On 320 documents, this takes 3 GiB the first time, and hangs after that.
+  if job.command[0] == "moody" and lines == 320 {
+    if io.exists("/tmp/tried") {
+      return Measurement { ending: :stopped(:time), microseconds: job.limits.microseconds, memory }
+    }
+
+    io.save("/tmp/tried", "")
+    return Measurement { ending: :completed, microseconds, memory: 3 << 30 }
+  }
+
   if microseconds > job.limits.microseconds {
     return Measurement { ending: :stopped(:time), microseconds: job.limits.microseconds, memory: 0 }
   }
@@ -142,6 +152,18 @@ test "a command that fails has its errors shown" with scenarios {
     expect result.stdout.contains("On 320 documents (6.9 KiB), the command exited with code 1.\n")
     expect result.stdout.ends_with("likely to fit: 319 documents (6.9 KiB).\n")
     expect result.stdout.contains("KeyError") and not result.stdout.contains("\u{1b}")
+  })
+}
+
+test "a sample that was seen not to fit doesn't fit because its repeat was stopped" with scenarios {
+  with_tool(() => {
+    report = forecast_of("moody", "--machine-memory 1G").stdout
+    expect report.contains(">3.0 GiB  stopped by the time limit")
+    expect report.ends_with("""
+      The whole corpus is unlikely to fit in 1.0 GiB of memory.
+      Biggest sample likely to fit: 160 documents (3.4 KiB).
+
+      """)
   })
 }
 

@@ -87,14 +87,20 @@ fn measure_repeatedly(corpus: Corpus, members: [Int], plan: Plan) -> Measurement
 // time and the highest peak are the nearest to the truth.
 fn combine(earlier: Measurement, later: Measurement) -> Measurement {
   // An unfinished run never lends its figures to a completed one.
-  claim if later.ending is not :completed { result == later }
+  claim result.ending == later.ending and result.errors == later.errors
+  claim result.microseconds
+    == if later.ending is :completed {
+      min(earlier.microseconds, later.microseconds)
+    } else {
+      later.microseconds
+    }
 
-  if later.ending is not :completed { return later }
-  Measurement {
-    ..later,
-    microseconds: min(earlier.microseconds, later.microseconds),
-    memory: max(earlier.memory, later.memory),
-  }
+  // A peak that has been seen is never forgotten, however the repeat ends.
+  claim result.memory == max(earlier.memory, later.memory)
+
+  memory = max(earlier.memory, later.memory)
+  if later.ending is not :completed { return Measurement { ..later, memory } }
+  Measurement { ..later, microseconds: min(earlier.microseconds, later.microseconds), memory }
 }
 
 // Each run gets a new copy, since the last one may have edited its sample or cached results there.
