@@ -41,7 +41,27 @@ pub fn Forecast.new(runs: [Run], resource: Resource) -> Forecast {
   Forecast { resource, runs, candidates: test_curves(completed_points(runs, resource), resource) }
 }
 
+// Whether the candidate was fitted to all the points but the last, and judged by that one alone.
+spec fn was_tested(candidate: Candidate, points: [Point], resolution: F64) -> Bool {
+  last = points.last() else return false
+  others = points[..points.size - 1]
+  candidate.tested_at == last.size
+    and others.size >= 3
+    and resolution > 0.0
+    and candidate.predicted == curves.fit(candidate.curve, others, resolution).at(last.size)
+    and candidate.miss == (candidate.predicted - last.cost).abs() / (last.cost + resolution)
+}
+
 fn test_curves(points: [Point], resource: Resource) -> List<Candidate> {
+  // Every curve is tried, as soon as there are four points.
+  claim result.size == if points.size >= 4 { Curve.all.size } else { 0 }
+  claim every i, candidate in result { candidate.curve == Curve.all[i] }
+
+  claim every candidate in result { was_tested(candidate, points, resource.resolution) }
+  claim every candidate in result {
+    identical(candidate.fit, curves.fit(candidate.curve, points, resource.resolution))
+  }
+
   if points.size < samples_needed { return [] }
 
   smaller = points[..points.size - 1]
@@ -52,6 +72,28 @@ fn test_curves(points: [Point], resource: Resource) -> List<Candidate> {
     fit = curves.fit(curve, points, resource.resolution)
     Candidate { curve, tested_at: largest.size, predicted, miss, fit }
   })
+}
+
+// What the largest sample cost has no say in what's predicted for it.
+pub proof fn prediction_is_blind(one: [Point], other: [Point], resource: Resource) {
+  require one.size == other.size >= 1
+  require identical(one[..one.size - 1], other[..other.size - 1])
+  require identical(one[one.size - 1].size, other[other.size - 1].size)
+
+  claim if test_curves(one, resource) returns first
+      and test_curves(other, resource) returns second {
+    every i, candidate in first { candidate.predicted == second[i].predicted }
+  }
+}
+
+// An unfinished run changes no curve, prediction or miss, whatever it had used.
+pub proof fn unfinished_run_changes_no_curve(all: [Run], resource: Resource) {
+  require all.last() is some(last) and last.ending is not :completed
+
+  claim if Forecast.new(all, resource) returns with_it
+      and Forecast.new(all[..all.size - 1], resource) returns without_it {
+    identical(with_it.candidates, without_it.candidates)
+  }
 }
 
 // How many times as large a sample is as the one that the curve was tested on, or 1 if it's

@@ -14,6 +14,8 @@ pub type Ending = completed | stopped(Resource) | failed(reason: Text)
 pub data Run { sample: Sample, ending: Ending, seconds: Amount, memory: Amount }
 
 pub fn Run.used(self, resource: Resource) -> Amount {
+  claim result == if resource is :time { @seconds } else { @memory }
+
   match resource {
     :time => @seconds
     :memory => @memory
@@ -27,6 +29,10 @@ pub fn size_of(sample: Sample) -> F64 { F64(sample.bytes + sample.documents) }
 // The measurements that a curve may be fitted to.
 pub fn completed_points(runs: [Run], resource: Resource) -> List<Point> {
   claim result.size == runs.count(run => run.ending is :completed)
+  claim every i, run in runs.filter(run => run.ending is :completed) {
+    result[i].size == size_of(run.sample) and result[i].cost == run.used(resource)
+  }
+
   claim every point in result {
     any run in runs {
       run.ending is :completed

@@ -20,6 +20,10 @@ pub type Outlook {
   claim identical(@memory.runs, @runs) and @memory.resource == :memory
 
 pub fn Outlook.new(runs: [Run], capacity: Capacity) -> Outlook {
+  claim identical(result.runs, runs) and identical(result.capacity, capacity)
+  claim identical(result.time, Forecast.new(runs, :time))
+  claim identical(result.memory, Forecast.new(runs, :memory))
+
   Outlook { runs, capacity, time: Forecast.new(runs, :time), memory: Forecast.new(runs, :memory) }
 }
 
