@@ -12,6 +12,9 @@ pub const tie = 0.1
 // The error that every curve is allowed, since its one test can go well by luck.
 const slack = 0.05
 
+// A factor by which a curve may be wrong.
+type Leeway = F64 where it >= 1.0
+
 pub data Candidate {
   curve: Curve,
   tested_at: F64,     // the size of the largest completed sample
@@ -102,23 +105,58 @@ fn Candidate.reach(self, sample: Sample) -> F64 { max(size_of(sample) / @tested_
 
 // The factor by which the curve may be wrong for a sample. Its miss came from looking one doubling
 // ahead, so it's counted again for each doubling from there to the sample.
-fn Candidate.leeway(self, sample: Sample) -> F64 {
+fn Candidate.leeway(self, sample: Sample) -> Leeway {
+  claim identical(result, allowed_error(self, sample))
+
   1.0 + slack + (@miss + slack) * @reach(sample).log2()
 }
 
+// 5%, and then the miss and another 5% for each doubling beyond the tested sample.
+spec fn allowed_error(candidate: Candidate, sample: Sample) -> F64 {
+  doublings = max(size_of(sample) / candidate.tested_at, 1.0).log2()
+  1.05 + (candidate.miss + 0.05) * doublings
+}
+
+// Whether the run didn't finish, and yet had used more than the curve predicts for all of it.
+spec fn exceeds_prediction(run: Run, candidate: Candidate, resource: Resource) -> Bool {
+  run.ending is not :completed and run.used(resource) > candidate.fit.at(size_of(run.sample))
+}
+
 fn Forecast.has_outgrown(self, candidate: Candidate) -> Bool {
-  // Only an unfinished run can rule a curve out.
+  claim result == any run in @runs {
+    predicted = candidate.fit.at(size_of(run.sample))
+    run.ending is not :completed
+      and run.used(@resource)
+        > predicted * allowed_error(candidate, run.sample) + @resource.resolution
+  }
+
+  // A curve is never ruled out by a run that agrees with it.
   claim if result {
-    any run in @runs { run.ending is not :completed }
+    any run in @runs { exceeds_prediction(run, candidate, @resource) }
   }
 
   @runs.any(run => {
-    allowed = candidate.fit.at(size_of(run.sample)) * candidate.leeway(run.sample)
-    run.ending is not :completed and run.used(@resource) > allowed + @resource.resolution
+    predicted = candidate.fit.at(size_of(run.sample))
+    leeway = candidate.leeway(run.sample)
+    run.ending is not :completed
+      and is_beyond(run.used(@resource), predicted, leeway, @resource.resolution)
   })
 }
 
+fn is_beyond(used: Amount, predicted: Amount, leeway: Leeway, resolution: Amount) -> Bool {
+  claim if result { used > predicted }
+
+  used > predicted * leeway + resolution
+}
+
+spec fn Forecast.fits_well(self, candidate: Candidate) -> Bool {
+  every other in @candidates { candidate.miss <= other.miss + 0.1 }
+}
+
 pub fn Forecast.standing(self, candidate: Candidate) -> Standing {
+  claim (result == :worse) == not @fits_well(candidate)
+  claim (result == :covered) == (@fits_well(candidate) and not @has_outgrown(candidate))
+
   if @candidates.any(other => candidate.miss > other.miss + tie) { return :worse }
   if @has_outgrown(candidate) { :outgrown } else { :covered }
 }
@@ -126,6 +164,8 @@ pub fn Forecast.standing(self, candidate: Candidate) -> Standing {
 // What one curve expects a sample to need.
 pub fn Forecast.estimate(self, candidate: Candidate, sample: Sample) -> Amount {
   claim result >= candidate.fit.at(size_of(sample))
+  claim result == candidate.fit.at(size_of(sample))
+    or result == lower_bound(@runs, @resource, sample)
 
   max(candidate.fit.at(size_of(sample)), lower_bound(@runs, @resource, sample))
 }
@@ -135,10 +175,27 @@ pub fn Forecast.range(self, sample: Sample) -> Range {
 
   // It covers every curve that fits about as well as the best.
   claim every candidate in @candidates {
-    if @candidates.all(other => candidate.miss <= other.miss + tie)
-        and not @has_outgrown(candidate) {
+    if @fits_well(candidate) and not @has_outgrown(candidate) {
       result.low <= @estimate(candidate, sample) <= result.high
     }
+  }
+
+  // So it leaves such a curve out only if a run has been seen to use more than that predicts.
+  claim every candidate in @candidates {
+    if @fits_well(candidate) {
+      result.low <= @estimate(candidate, sample) <= result.high
+        or any run in @runs { exceeds_prediction(run, candidate, @resource) }
+    }
+  }
+
+  // It's no wider than those curves make it.
+  claim if any candidate in @candidates { @standing(candidate) == :covered } {
+    (any candidate in @candidates {
+      @standing(candidate) == :covered and result.low == @range_of(candidate, sample).low
+    })
+      and (any candidate in @candidates {
+        @standing(candidate) == :covered and result.high == @range_of(candidate, sample).high
+      })
   }
 
   // It's never below what has been seen on this sample or a part of it, even by a stopped run.
@@ -165,6 +222,10 @@ pub fn Forecast.range(self, sample: Sample) -> Range {
 fn Forecast.range_of(self, candidate: Candidate, sample: Sample) -> Range {
   claim lower_bound(@runs, @resource, sample) <= result.low
   claim result.low <= @estimate(candidate, sample) <= result.high
+  claim result.low >= @estimate(candidate, sample) / allowed_error(candidate, sample)
+  claim result.high
+    == @estimate(candidate, sample) * allowed_error(candidate, sample)
+      + @resource.resolution * (candidate.reach(sample) - 1.0)
 
   // Growth that was too slight to measure in the samples still adds up over a large corpus.
   unseen = @resource.resolution * (candidate.reach(sample) - 1.0)
@@ -172,8 +233,8 @@ fn Forecast.range_of(self, candidate: Candidate, sample: Sample) -> Range {
   widen(@estimate(candidate, sample), candidate.leeway(sample), least, unseen)
 }
 
-fn widen(estimate: Amount, leeway: F64, least: Amount, unseen: Amount) -> Range {
-  require least <= estimate, leeway >= 1.0
+fn widen(estimate: Amount, leeway: Leeway, least: Amount, unseen: Amount) -> Range {
+  require least <= estimate
 
   claim least <= result.low <= estimate <= result.high
 

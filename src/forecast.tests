@@ -66,6 +66,23 @@ test "there's no top if a stopped run has outgrown every good curve" {
   expect Forecast.new(all_runs, :time).range(whole) == Range { low: 60.0, high: F64.infinity() }
 }
 
+// The line predicts 25.6 s. With 10% for error and 10 ms for noise, that allows 28.17 s.
+test "a stopped run rules a curve out only beyond its room for error" {
+  completed = timed(n => n / 1000.0)
+  (seconds, standing) = each((25.6, Standing.covered), (28.1, :covered), (28.2, :outgrown))
+  forecast = Forecast.new(completed + [run_of(25_600, :stopped(:time), seconds, 1e7)], :time)
+  expect forecast.curves_that_are(standing).has(:linear)
+}
+
+test "whatever was measured, a run that's stopped at once leaves the forecast its top" (
+  costs: [u32; 5],
+  limit: Resource,
+) {
+  completed = List.filled_by(5, step => run_of(1 << step, :completed, F64(costs[step]), 1e7))
+  forecast = Forecast.new(completed + [run_of(32, :stopped(limit), 0.0, 0.0)], :time)
+  expect forecast.range(whole).high.is_finite()
+}
+
 test "too few completed samples give only a lower bound" {
   all_runs = timed(n => n / 100.0)[..3] + [run_of(800, :stopped(:time), 5.0, 1e7)]
   expect Forecast.new(all_runs, :time).range(whole) == Range { low: 5.0, high: F64.infinity() }
