@@ -41,7 +41,32 @@ spec fn did_not_fit(run: Run, capacity: Capacity) -> Bool {
     or (capacity.seconds is some(deadline) and run.seconds >= deadline)
 }
 
+// Whether the top of the range is under what's available, or a completed run that contained the
+// sample was.
+spec fn has_room(forecast: Forecast, sample: Sample, available: Amount) -> Bool {
+  forecast.range(sample).high < available or any run in forecast.runs {
+    run.ending is :completed
+      and run.sample.documents >= sample.documents
+      and run.used(forecast.resource) < available
+  }
+}
+
 pub fn Outlook.verdict(self, sample: Sample) -> Verdict {
+  // A sample is said to fit only on evidence.
+  claim if result == :fits {
+    has_room(@memory, sample, @capacity.memory)
+      and (if @capacity.seconds is some(deadline) { has_room(@time, sample, deadline) })
+  }
+
+  // And it is, if the tops of its ranges fit and the command hasn't failed on a part of it.
+  claim if @memory.range(sample).high < @capacity.memory
+      and (if @capacity.seconds is some(deadline) { @time.range(sample).high < deadline })
+      and every run in @runs {
+        if run.ending is :failed(_) { run.sample.documents > sample.documents }
+      } {
+    result == :fits
+  }
+
   claim every run in @runs {
     if run.sample.documents <= sample.documents and did_not_fit(run, @capacity) { result != :fits }
   }
