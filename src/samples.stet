@@ -7,17 +7,24 @@ pub type Count = Size where it >= 1
 // How much text a sample has.
 pub data Sample { documents: Size, bytes: Size }
 
+// The size of the documents at these positions.
+pub spec fn bytes_of(positions: [Int], lengths: [Size]) -> Int {
+  positions.sum(position => lengths.get(position) else 0)
+}
+
 // A random order of all the documents. Every sample is a start of this one order, which is what
 // makes the samples nested.
 pub type Draw {
   order: List<Int>,
   bytes_before: List<Size>,  // for each n, the size of the first n documents in `order`
+  pub readonly lengths: ProofOnly<List<Size>>,  // of each document, in the corpus's order
 }
   claim is_permutation(@order, range_list(0, @order.size))
-  claim @bytes_before.size == @order.size + 1
+  claim @bytes_before.size == @order.size + 1 and @lengths.size == @order.size
+  claim every n, bytes in @bytes_before { bytes == bytes_of(@order[..n], @lengths) }
 
 pub fn Draw.new(document_bytes: [Size], seed: Int) -> Draw {
-  claim result.total() == document_bytes.size
+  claim result.total() == document_bytes.size and result.lengths == document_bytes
 
   var order = List.filled_by(document_bytes.size, position => position)
   var rng = random.new(seed)
@@ -28,7 +35,7 @@ pub fn Draw.new(document_bytes: [Size], seed: Int) -> Draw {
     bytes_before.push(bytes_before[drawn] + document_bytes[position])
   }
 
-  Draw { order, bytes_before }
+  Draw { order, bytes_before, lengths: proof_only(document_bytes) }
 }
 
 // The number of documents in the whole corpus.
@@ -37,10 +44,21 @@ pub fn Draw.total(self) -> Size { @order.size }
 pub fn Draw.sample(self, documents: Size) -> Sample {
   require documents <= @total()
 
+  claim result.documents == documents and result.bytes == bytes_of(@members(documents), @lengths)
+
+  proof permutation_sum(
+    @members(documents),
+    @order[..documents],
+    position => @lengths.get(position) else 0,
+  )
   Sample { documents, bytes: @bytes_before[documents] }
 }
 
-pub fn Draw.whole(self) -> Sample { @sample(@total()) }
+pub fn Draw.whole(self) -> Sample {
+  claim result.documents == @lengths.size and result.bytes == @lengths.sum()
+
+  @sample(@total())
+}
 
 // Returns the positions of a sample's documents, in the corpus's own order.
 pub fn Draw.members(self, documents: Size) -> List<Int> {
