@@ -13,6 +13,42 @@ import ./signals
 import ./survey
 import ./verdict { Outlook }
 
+// Every sample that's copied is a start of the one draw, so the copies are nested as it is.
+claim before Draw.new(_, _) { not Draw.new called }
+
+claim before Corpus.write_sample(source, members, _) {
+  any Draw.new(lengths, _) returned draw {
+    lengths == source.lengths
+      and members.size <= draw.total()
+      and members == draw.members(members.size)
+  }
+}
+
+// Nothing else runs the command. The meter is this program too.
+claim never uses programs except [survey.measure_once, meter.serve]
+
+// A row is about the documents that have just been measured.
+claim before report.run_row(row) {
+  last survey.measure_repeatedly(source, members, _) returned measurement
+    and row.sample.documents == members.size
+    and row.sample.bytes == samples.bytes_of(members, source.lengths)
+    and survey.records(row, measurement)
+}
+
+// The report concludes from all of the runs, for the corpus that they were drawn from.
+claim before report.conclusion(outlook, draw) {
+  last survey.conduct(_, sampled, _, _) returned results
+    and identical(draw, sampled)
+    and identical(outlook, Outlook.new(results.runs, outlook.capacity))
+}
+
+// The runs are in order of size, so the last that completed is the largest.
+claim before Outlook.new(measured, _) {
+  every i in 1..measured.size {
+    measured[i - 1].sample.documents < measured[i].sample.documents
+  }
+}
+
 fn available_memory() -> Int {
   match Machine.memory() {
     :ok(memory) => memory.available

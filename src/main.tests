@@ -5,8 +5,12 @@ import server/scenarios { CommandResult, run_command, write_file }
 import ./meter { Job, Measurement }
 
 // Works out what a command would cost from its name and the number of lines in its sample.
+// The command `keep` also saves each sample that it's given.
 fn pretend_run(job: Job) -> Measurement {
-  lines = io.read_text(system.any_path(job.command[1])).count("\n")
+  sample = io.read_text(system.any_path(job.command[1]))
+  if job.command[0] == "keep" { io.append_lines("/tmp/kept", "{sample}=\n") }
+
+  lines = sample.count("\n")
   microseconds = 50_000 + if job.command[0] == "pairs" { 10 * lines * lines } else { 1000 * lines }
   memory = (10 << 20) + lines * if job.command[0] == "hoard" { 2 << 20 } else { 1024 }
   if job.command[0] == "fragile" and lines > 200 {
@@ -67,6 +71,27 @@ test "samples grow until a limit stops one" with scenarios {
               320     6.9 KiB      >1.0 s        >0 B  stopped by the time limit
       """)
     expect not result.stdout.contains(" 640 ")
+  })
+}
+
+test "the command is given nested samples, of the sizes in their rows" (seed: u16) with scenarios {
+  documents = List.filled_by(40, n => "{n}{"x".repeat(n % 9)}\nmore\n\n")
+  with_tool(() => {
+    write_file("uneven.txt", documents.join(""))
+    report = run_command("--paragraphs --seed {seed} uneven.txt keep \{sample}").stdout
+    rows = report.lines()[4..9].map(row => row.words().list()[..3].join(" "))
+
+    // Each sample is run three times.
+    kept = (scenarios.read_file("/tmp/kept") else "").trim_suffix("=\n").split_text("=\n").list()
+    expect kept.size == 15
+
+    var smaller = List<Text>()
+    for number, sample in kept {
+      members = documents.filter(document => "\n{sample}".contains("\n{document}"))
+      expect sample == members.join("") and smaller.all(document => members.has(document))
+      expect rows[number / 3] == "{members.size} {sample.size} B"
+      smaller = members
+    }
   })
 }
 

@@ -77,6 +77,10 @@ pub fn Options.command_words(self) -> List<Text> {
 }
 
 pub fn Options.plan(self, command: [Text], corpus: Corpus, available_memory: Int) -> Plan {
+  claim if succeeds {
+    every i in 1..result.sizes.size { result.sizes[i - 1] < result.sizes[i] }
+  }
+
   if corpus.is_folder() and not names_sample(command) { fail Mistake.folder_as_input }
   if @smallest is some(low) and @largest is some(high) and low > high {
     fail Mistake.reversed_sizes

@@ -34,8 +34,40 @@ pub data Survey {
 
 pub fn names_sample(command: [Text]) -> Bool { command.any(word => word.contains(placeholder)) }
 
+pub spec fn records(run: Run, measurement: Measurement) -> Bool {
+  run.ending == measurement.ending
+    and run.seconds == F64(measurement.microseconds) / 1e6
+    and run.memory == F64(measurement.memory)
+}
+
 // Calls `on_run` as soon as each sample has been measured.
 pub fn conduct(corpus: Corpus, draw: Draw, plan: Plan, on_run: fn(Run)) -> Survey {
+  // The runs follow the plan, and each has the figures that were measured on its own documents.
+  claim if succeeds {
+    result.runs.size <= plan.sizes.size and every i, run in result.runs {
+      run.sample.documents == plan.sizes[i] and run.sample == draw.sample(plan.sizes[i])
+    }
+  }
+
+  claim if succeeds {
+    every run in result.runs {
+      any measure_repeatedly(_, members, _) returned measurement {
+        members == draw.members(run.sample.documents) and records(run, measurement)
+      }
+    }
+  }
+
+  // They go on until one doesn't complete, or there's no room.
+  claim if succeeds {
+    every i in 1..result.runs.size { result.runs[i - 1].ending is :completed }
+  }
+
+  claim if succeeds {
+    result.runs.size == plan.sizes.size
+      or result.no_room_for is not none
+      or (result.runs.last() is some(last) and last.ending is not :completed)
+  }
+
   var survey = Survey {}
   for size in plan.sizes {
     sample = draw.sample(size)
@@ -73,6 +105,23 @@ fn has_room(sample: Sample, is_folder: Bool) -> Bool {
 }
 
 fn measure_repeatedly(corpus: Corpus, members: [Int], plan: Plan) -> Measurement {
+  claim before Corpus.write_sample(source, copied, _) {
+    identical(source, corpus) and copied == members
+  }
+
+  // It counts as completed only if every repeat did, and its memory is the highest of them all.
+  claim if succeeds and result.ending is :completed {
+    every meter.measure(_, _, _) returned measurement { measurement.ending is :completed }
+  }
+
+  claim if succeeds {
+    last meter.measure returned measurement and result.ending == measurement.ending
+  }
+
+  claim if succeeds {
+    every meter.measure(_, _, _) returned measurement { measurement.memory <= result.memory }
+  }
+
   started = Clock.monotonic()
   var combined = measure_once(corpus, members, plan)
   for _ in 1..max_repeats {
@@ -105,6 +154,20 @@ fn combine(earlier: Measurement, later: Measurement) -> Measurement {
 
 // Each run gets a new copy, since the last one may have edited its sample or cached results there.
 fn measure_once(corpus: Corpus, members: [Int], plan: Plan) -> Measurement {
+  // The command is given the copy that has just been made, and the user's limits.
+  claim meter.measure.calls.size <= 1 and Corpus.write_sample.calls.size <= 1
+  claim before meter.measure(command, input, limits) {
+    limits == plan.limits
+      and last Corpus.write_sample(_, _, copy_path) returned _
+      and if names_sample(plan.command) {
+        last io.real_path(named) returned full_path
+          and named == copy_path
+          and command == plan.command.map(word => word.replace(placeholder, full_path))
+      } else {
+        command == plan.command and input == copy_path
+      }
+  }
+
   with_scratch_folder(folder => {
     path: Path = "{folder}/{plan.sample_name}"
     corpus.write_sample(members, path)
