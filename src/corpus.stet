@@ -4,7 +4,7 @@ import file_trees
 import io
 import system
 import tasks
-import ./documents { Split, Splitter }
+import ./documents { Split }
 
 pub type Corpus {
   path: Path,
@@ -12,6 +12,11 @@ pub type Corpus {
   pub readonly skipped: Size = 0,    // how many links and special files a folder has
   layout: Layout,
 }
+  claim match @layout {
+    :one_file(_, offsets) => offsets.size == @lengths.size + 1
+      and every i, length in @lengths { length == offsets[i + 1] - offsets[i] }
+    :folder(names) => names.size == @lengths.size
+  }
 
 type Layout = one_file(stat: io.Stat, offsets: List<Size>) | folder(names: List<Text>)
 
@@ -24,7 +29,15 @@ pub table Problem | message: LogLine {
 }
 
 pub fn Corpus.open(path: Path, split: Split?) -> Corpus {
-  claim if succeeds { result.lengths.size >= 1 }
+  claim never uses files except [files.read]
+  claim if succeeds { result.lengths.size >= 1 and result.path == path }
+
+  // A single file is divided at the boundaries of its documents, and nowhere else.
+  claim every text: List<u8> {
+    if succeeds and io.holds(path.display(), text) and result.layout is :one_file(_, offsets) {
+      documents.are_offsets(offsets, split else :lines, text)
+    }
+  }
 
   stat = io.stat(path) else fail io.error(path, :missing)
   corpus = match stat.kind {
@@ -46,16 +59,10 @@ fn open_file(path: Path, split: Split) -> Corpus {
     if start.has(0) { fail Problem.not_text }
   })
 
-  var reader = file.reader(), splitter = Splitter.new(split)
-  while reader.read_until('\n') is some(line) {
-    stop_if_canceled(path)
-    splitter.add_line(line, reader.position() - splitter.bytes_taken)
-  }
-
-  var offsets: List<Size> = [0]
-  for position, length in splitter.lengths { offsets.push(offsets[position] + length) }
-
-  Corpus { path, lengths: splitter.lengths, layout: :one_file(stat, offsets) }
+  offsets = documents.find_offsets(file, split)
+  lengths =
+    List.filled_by(offsets.size - 1, position => Size(offsets[position + 1] - offsets[position]))
+  Corpus { path, lengths, layout: :one_file(stat, offsets) }
 }
 
 fn open_folder(path: Path) -> Corpus {

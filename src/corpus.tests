@@ -73,6 +73,34 @@ test "a sample is exactly the chosen documents" (
   expect sample_text(corpus, members) == expected
 }
 
+table Piece | text: Str {
+  word      | "a"
+  mark      | "#"
+  space     | " \r"
+  newline   | "\n"
+  gap       | "\n\n"
+}
+
+test "the documents of any text add up to it, and each is one document in any sample" (
+  pieces: List<Piece>,
+  format: Format,
+  chosen: u32,
+) {
+  text = pieces.map(piece => piece.text).join("")
+  if text.is_blank() {
+    expect open_text(text, format.split) fails Problem.empty
+    return
+  }
+
+  all = documents_of(text, format.split)
+  expect all.join("") == text
+
+  members = List.filled_by(all.size, i => i).filter(i => ((chosen >> (i % 32)) & 1) == 1)
+  if members.is_empty() { return }
+  sample = sample_text(open_text(text, format.split), members)
+  expect documents_of(sample, format.split) == members.map(i => all[i])
+}
+
 test "a file that can't be sampled is refused" {
   expect open_text(each("", "\n \n"), none) fails Problem.empty
   expect open_text("a\u{0}\n\u{0}", none) fails Problem.not_text

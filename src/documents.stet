@@ -1,18 +1,75 @@
 // Finds where the documents begin in a corpus that's a single file.
+import io
+import system
+import tasks
 
 pub type Split = lines | paragraphs | marker(Text)
 
+spec fn is_whitespace(text: [u8]) -> Bool {
+  every byte in text { byte is ' ' | '\t' | '\r' | '\n' | 0x0c }
+}
+
+// The line that begins at `at`, with its newline if it has one.
+spec fn line_from(text: [u8], at: Int) -> [u8] {
+  rest = text[at.clamp(0, text.size)..]
+  if rest.find('\n') is some(end) { rest[..end + 1] } else { rest }
+}
+
+// Whether the line that ends just before `at` is blank.
+spec fn follows_blank_line(text: [u8], at: Int) -> Bool {
+  every i in 0..min(at, text.size) {
+    if not text[i..min(at, text.size) - 1].has('\n') { is_whitespace([text[i]]) }
+  }
+}
+
+// Whether one document ends at `at`, and another begins.
+pub spec fn is_boundary(split: Split, text: [u8], at: Int) -> Bool {
+  if not (0 < at < text.size and text[at - 1] == '\n') { return false }
+  if is_whitespace(text[..at]) { return false }
+  match split {
+    :lines => not is_whitespace(line_from(text, at))
+    :paragraphs => not is_whitespace(line_from(text, at)) and follows_blank_line(text, at)
+    :marker(prefix) => appears_at(line_from(text, at), prefix, 0)
+  }
+}
+
+// Whether `offsets` are 0, every boundary in order, and the end of the text.
+pub spec fn are_offsets(offsets: [Size], split: Split, text: [u8]) -> Bool {
+  if is_whitespace(text) { return offsets == [0] }
+  offsets == [0] + boundaries(split, text, text.size) + [text.size]
+}
+
+spec fn boundaries(split: Split, text: [u8], end: Int) -> [Int] {
+  range_list(0, end).filter(at => is_boundary(split, text, at))
+}
+
+// Whatever the split, the documents hold each byte once, and no line is cut or left unended.
+pub proof fn nothing_is_lost_or_cut(offsets: [Size], split: Split, text: [u8]) {
+  require are_offsets(offsets, split, text), not is_whitespace(text)
+
+  claim offsets.first() == 0 and offsets.last() is some(end) and end == text.size
+  claim every i in 1..offsets.size { offsets[i - 1] < offsets[i] }
+  claim every i in 1..offsets.size - 1 { text.get(offsets[i] - 1) == '\n' }
+}
+
 // Takes a file a line at a time. Each byte ends up in exactly one document, and blank lines go with
 // the document before them, so whole documents written in order split the same way again.
-pub type Splitter {
+type Splitter {
   split: Split,
-  pub readonly lengths: List<Size> = [],  // of the documents so far, the last of which may grow
-  pub readonly bytes_taken: Size = 0,
-  follows_blank: Bool = false,
+  offsets: List<Size> = [0],  // where the documents so far begin
+  bytes_taken: Size = 0,
+  has_text: Bool = false,
+  follows_blank: Bool = true,
 }
-  claim @lengths.is_empty() or @lengths.sum() == @bytes_taken
 
-pub fn Splitter.new(split: Split) -> Splitter { Splitter { split } }
+// Whether the splitter has taken the first lines of `text`.
+spec fn Splitter.has_read(self, text: [u8]) -> Bool {
+  @bytes_taken <= text.size
+    and (@bytes_taken == 0 or @bytes_taken == text.size or text[@bytes_taken - 1] == '\n')
+    and @offsets == [0] + boundaries(@split, text, @bytes_taken)
+    and @has_text == not is_whitespace(text[..@bytes_taken])
+    and @follows_blank == follows_blank_line(text, @bytes_taken)
+}
 
 fn starts_document(split: Split, line: [u8], follows_blank: Bool) -> Bool {
   match split {
@@ -22,21 +79,102 @@ fn starts_document(split: Split, line: [u8], follows_blank: Bool) -> Bool {
   }
 }
 
-fn is_blank(line: [u8]) -> Bool { line.trim().is_empty() }
+fn is_blank(line: [u8]) -> Bool {
+  claim result == is_whitespace(line)
 
-// `length` is what the line takes up in the file, which includes its newline.
-pub fn Splitter.add_line(edit self, line: [u8], length: Size) {
-  claim @bytes_taken == old @bytes_taken + length
+  line.trim().is_empty()
+}
 
-  if @lengths.is_empty() {
-    // Blank lines at the top of the file have no document before them, so they join the first.
-    if not is_blank(line) { @lengths.push(@bytes_taken + length) }
-  } else if starts_document(@split, line, @follows_blank) {
-    @lengths.push(length)
-  } else {
-    @lengths[@lengths.size - 1] += length
+fn Splitter.add_line(edit self, line: [u8]) {
+  claim @bytes_taken == old @bytes_taken + line.size and @split == old @split
+  claim every text: List<u8> {
+    if (old self).has_read(text) and line.size > 0 and line == line_from(text, old @bytes_taken) {
+      @has_read(text)
+    }
   }
 
-  @bytes_taken += length
+  spec start = @bytes_taken
+  prove every text: List<u8> {
+    if @has_read(text) and line.size > 0 and line == line_from(text, start) {
+      boundaries(@split, text, start + line.size)
+        == boundaries(@split, text, start)
+          + if is_boundary(@split, text, start) { [start] } else { [] }
+    }
+  } by {
+    no_boundary_inside_a_line(@split, text, start, line.size)
+  }
+
+  // Blank lines at the top of the file have no document before them, so they join the first.
+  if @has_text and starts_document(@split, line, @follows_blank) { @offsets.push(@bytes_taken) }
+
+  @bytes_taken += line.size
   @follows_blank = is_blank(line)
+  @has_text = @has_text or not @follows_blank
+}
+
+// Reads on until a whole line is buffered, and returns its size, which is 0 at the end of the file.
+fn buffer_line(edit reader: io.Reader) -> Size {
+  claim reader.position() == (old reader).position()
+    and reader.name == old reader.name
+    and reader.end == old reader.end
+  claim if succeeds { result <= reader.buffered().size }
+  claim every text: List<u8> {
+    if succeeds
+        and reader.end == system.no_limit
+        and io.holds(reader.name, text)
+        and reader.position() <= text.size {
+      reader.buffered()[..result] == line_from(text, reader.position())
+    }
+  }
+
+  var searched: Size = 0
+  while reader.fill(searched + 1) > searched {
+    invariant searched <= reader.buffered().size and not reader.buffered()[..searched].has('\n')
+
+    if reader.buffered()[searched..].find('\n') is some(at) { return searched + at + 1 }
+    searched = reader.buffered().size
+  }
+
+  searched
+}
+
+// Returns where each document begins, and then where the last one ends.
+pub fn find_offsets(file: io.File, split: Split) -> List<Size> {
+  claim never uses files except [files.read]
+  claim every text: List<u8> {
+    if succeeds and io.holds(file.name, text) { are_offsets(result, split, text) }
+  }
+
+  var reader = file.reader(), splitter = Splitter { split }
+  loop {
+    invariant reader.name == file.name and reader.end == system.no_limit
+    invariant splitter.split == split and splitter.bytes_taken == reader.position()
+    invariant every text: List<u8> {
+      if io.holds(file.name, text) { splitter.has_read(text) }
+    }
+
+    size = buffer_line(edit reader)
+    if size == 0 { break }
+
+    // Reading a file never waits, so the loop has to ask whether there's been a signal.
+    if not tasks.yield_now() { fail file.error(:canceled) }
+    splitter.add_line(reader.buffered()[..size])
+    reader.skip(size)
+  }
+
+  if splitter.has_text { splitter.offsets.push(splitter.bytes_taken) }
+  splitter.offsets
+}
+
+proof fn no_boundary_inside_a_line(split: Split, text: [u8], start: Int, size: Int) {
+  require 0 <= start, 1 <= size <= line_from(text, start).size
+  decreases size
+
+  claim boundaries(split, text, start + size)
+    == boundaries(split, text, start) + if is_boundary(split, text, start) { [start] } else { [] }
+
+  if size > 1 {
+    no_boundary_inside_a_line(split, text, start, size - 1)
+    prove not is_boundary(split, text, start + size - 1)
+  }
 }
