@@ -1,10 +1,12 @@
 // Lists the documents of a corpus, and copies some of them to make a sample.
-import file_changes
+import file_changes { Writer }
 import file_trees
 import io
 import system
 import tasks
-import ./documents { Split }
+import ./documents { Split, lie_within }
+
+const chunk_size = 1 << 16
 
 pub type Corpus {
   path: Path,
@@ -94,27 +96,88 @@ pub fn Corpus.write_sample(self, members: [Int], to: Path) {
   // Only the file's last document may lack its newline, so it mustn't come before another.
   require members.is_sorted()
 
+  claim if succeeds {
+    match @layout {
+      :one_file(stat, offsets) => copy_ranges(@path, stat, offsets, members, to) returned _
+      :folder(names) => copy_files(@path, names, @lengths, members, to) returned _
+    }
+  }
+
   match @layout {
-    :one_file(stat, offsets) => copy_ranges(@path, stat, offsets, members, to)
+    :one_file(stat, offsets) => _ = copy_ranges(@path, stat, offsets, members, to)
     :folder(names) => copy_files(@path, names, @lengths, members, to)
   }
 }
 
-fn copy_ranges(from: Path, expected: io.Stat, offsets: [Size], members: [Int], to: Path) {
-  source = io.open(from)
-  file_changes.write_from(io.create_new(to, replacing: none), 0, (edit sample) => {
-    for position in members {
-      stop_if_canceled(from)
-      start = offsets[position]
-      source.read_with(start, offsets[position + 1] - start, chunk => sample.add(chunk))
+// All that has been added to a file of the sample. Only proofs can read it.
+type Written = ProofOnly<List<u8>>
+
+spec fn document_at(position: Int, offsets: [Size], text: [u8]) -> [u8] {
+  start = offsets.get(position) else 0
+  end = offsets.get(position + 1) else 0
+  if start <= end <= text.size { text[start..end] } else { [] }
+}
+
+fn copy_ranges(
+  from: Path,
+  expected: io.Stat,
+  offsets: [Size],
+  members: [Int],
+  to: Path,
+) -> Written {
+  // The sample is the chosen documents, each of them whole, and nothing else.
+  claim never uses files except [files.read, io.create_new, file_changes.write_from, copy_range]
+  claim before io.create_new(created, _) { created == to }
+  claim every text: List<u8> {
+    if succeeds and io.holds(from.display(), text) and lie_within(offsets, text) {
+      result == members.flat_map(position => document_at(position, offsets, text))
     }
+  }
+
+  source = io.open(from)
+  var written: Written = proof_only([])
+  file_changes.write_from(io.create_new(to, replacing: none), 0, (edit sample) => {
+    written = copy_documents(source, offsets, members, edit sample)
   })
 
   // The offsets of a file that has been edited would cut its documents.
   if source.stat() != expected { fail Problem.changed }
+  written
+}
+
+fn copy_documents(
+  source: io.File,
+  offsets: [Size],
+  members: [Int],
+  edit target: Writer,
+) -> Written {
+  var written: Written = proof_only([])
+  for done, position in members {
+    invariant every text: List<u8> {
+      if io.holds(source.name, text) and lie_within(offsets, text) {
+        written == members[..done].flat_map(position => document_at(position, offsets, text))
+      }
+    }
+
+    if not tasks.yield_now() { fail source.error(:canceled) }
+    copy_range(source, offsets[position], offsets[position + 1], edit target, edit written)
+  }
+
+  written
 }
 
 fn copy_files(from: Path, names: [Text], lengths: [Size], members: [Int], to: Path) {
+  // Each of the chosen files is copied once, and no other is.
+  claim if succeeds {
+    copy_file.calls.size == members.size and copy_file never failed
+  }
+
+  claim before copy_file(_, name, length, _) {
+    members.get(copy_file.calls.size) is some(position)
+      and names.get(position) == name
+      and lengths.get(position) == length
+  }
+
   source = io.Folder.open_to_read(from)
   sample = io.Folder.open_or_create(to)
   var last_parent = ""
@@ -126,16 +189,71 @@ fn copy_files(from: Path, names: [Text], lengths: [Size], members: [Int], to: Pa
       last_parent = parent
     }
 
-    document = source.open(name)
-    target = sample.create_new(name, replacing: none)
-    var copied = 0
-    document.read_with(chunk => {
-      target.write_at(copied, chunk)
-      copied += chunk.size
-    })
-
-    if copied != lengths[position] { fail Problem.changed }
+    _ = copy_file(source, name, lengths[position], sample)
   }
+}
+
+fn copy_file(source: io.Folder, name: Str, length: Size, sample: io.Folder) -> Written {
+  // The copy is the whole file, under the same name, and has the size that it was listed with.
+  claim never uses files except [
+    files.read,
+    io.Folder.create_new,
+    file_changes.write_from,
+    copy_range,
+  ]
+  claim before io.Folder.create_new(folder, created, _) {
+    identical(folder, sample) and created == name
+  }
+
+  claim every text: List<u8> {
+    if succeeds and io.holds(source.name_of(name), text) { result == text and text.size == length }
+  }
+
+  document = source.open(name)
+  var written: Written = proof_only([])
+  file_changes.write_from(sample.create_new(name, replacing: none), 0, (edit target) => {
+    copy_range(document, 0, length, edit target, edit written)
+  })
+
+  if document.size() != length { fail Problem.changed }
+  written
+}
+
+// Adds the bytes from `start` up to `end`.
+fn copy_range(source: io.File, start: Size, end: Size, edit target: Writer, edit written: Written) {
+  require start <= end
+
+  claim never uses files except [files.read, add]
+  claim every text: List<u8> {
+    if succeeds and io.holds(source.name, text) and end <= text.size {
+      written == old written + text[start..end]
+    }
+  }
+
+  var at = start
+  while at < end {
+    invariant start <= at <= end
+    invariant every text: List<u8> {
+      if io.holds(source.name, text) and end <= text.size {
+        written == old written + text[start..at]
+      }
+    }
+
+    chunk = source.read_exact(at, min(end - at, chunk_size)) else fail Problem.changed
+    add(chunk, edit target, edit written)
+    at += chunk.size
+  }
+}
+
+fn add(chunk: [u8], edit target: Writer, edit written: Written) {
+  claim if succeeds {
+    written == old written + chunk and Writer.add.calls.size == 1 and Writer.add never failed
+  }
+
+  claim before Writer.add(_, bytes) { bytes == chunk }
+
+  target.add(chunk)
+  written = proof_only(written + chunk)
 }
 
 // Reading files never waits, so a long loop has to ask whether there's been a signal.

@@ -109,7 +109,7 @@ test "a file that can't be sampled is refused" {
 
 test "a file that was edited isn't sampled at its old offsets" {
   corpus = open_text("one\ntwo\n", none)
-  io.save("corpus", "zero\none\ntwo\n")
+  io.save("corpus", each("zero\none\ntwo\n", "one\nt"))
   expect sample_text(corpus, [1]) fails Problem.changed
 }
 
@@ -141,6 +141,14 @@ test "each file in a folder is a document, and keeps its place in a sample" {
     == [("a.txt", "first"), ("b/deep/x.txt", "second\n\nstill second"), ("b/empty.txt", "")]
 }
 
+test "a file in a folder may be longer than any buffer" {
+  long = List.filled_by(40_000, n => "{n}").join(" ")
+  io.make_folders("texts")
+  io.save("texts/long.txt", long)
+  Corpus.open("texts", none).write_sample([0], "sample")
+  expect sampled_files() == [("long.txt", long)]
+}
+
 test "links are left out, and counted" {
   make_folder_corpus()
   file_details.make_symlink("a.txt", "texts/link.txt")
@@ -158,6 +166,9 @@ test "a folder that can't be sampled is refused" {
   corpus = Corpus.open("texts", none)
   io.save("texts/a.txt", "fir")
   expect corpus.write_sample([0], "sample") fails Problem.changed
+
+  io.save("texts/c/y.txt", "fourth, and more")
+  expect corpus.write_sample([3], "other sample") fails Problem.changed
 
   Fs.denied = ["texts/c"]
   expect Corpus.open("texts", none) fails io.Error { reason: :denied, .. }

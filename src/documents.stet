@@ -43,12 +43,16 @@ spec fn boundaries(split: Split, text: [u8], end: Int) -> [Int] {
   range_list(0, end).filter(at => is_boundary(split, text, at))
 }
 
+pub spec fn lie_within(offsets: [Size], text: [u8]) -> Bool {
+  every i in 1..offsets.size { offsets[i - 1] < offsets[i] <= text.size }
+}
+
 // Whatever the split, the documents hold each byte once, and no line is cut or left unended.
 pub proof fn nothing_is_lost_or_cut(offsets: [Size], split: Split, text: [u8]) {
   require are_offsets(offsets, split, text), not is_whitespace(text)
 
   claim offsets.first() == 0 and offsets.last() is some(end) and end == text.size
-  claim every i in 1..offsets.size { offsets[i - 1] < offsets[i] }
+  claim lie_within(offsets, text)
   claim every i in 1..offsets.size - 1 { text.get(offsets[i] - 1) == '\n' }
 }
 
