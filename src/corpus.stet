@@ -96,6 +96,25 @@ pub fn Corpus.write_sample(self, members: [Int], to: Path) {
   // Only the file's last document may lack its newline, so it mustn't come before another.
   require members.is_sorted()
 
+  // It writes only to `to`, or in it.
+  claim never uses files except [
+    copy_ranges,
+    copy_file,
+    io.Folder.open_or_create,
+    io.Folder.make_folders,
+    files.read,
+  ]
+  claim before io.create_new(created, _) { created == to }
+  claim before io.Folder.make_folders(folder, _, _) {
+    any io.Folder.open_or_create(_) returned opened { identical(folder, opened) }
+  }
+
+  claim before io.Folder.create_new(folder, _, _) {
+    any io.Folder.open_or_create(_) returned opened { identical(folder, opened) }
+  }
+
+  claim before io.Folder.open_or_create(created) { created == to }
+
   claim if succeeds {
     match @layout {
       :one_file(stat, offsets) => copy_ranges(@path, stat, offsets, members, to) returned _
@@ -127,7 +146,6 @@ fn copy_ranges(
 ) -> Written {
   // The sample is the chosen documents, each of them whole, and nothing else.
   claim never uses files except [files.read, io.create_new, file_changes.write_from, copy_range]
-  claim before io.create_new(created, _) { created == to }
   claim every text: List<u8> {
     if succeeds and io.holds(from.display(), text) and lie_within(offsets, text) {
       result == members.flat_map(position => document_at(position, offsets, text))

@@ -1,5 +1,7 @@
 // willitfit [OPTIONS] CORPUS COMMAND...
 import cli
+import exec
+import file_details
 import io
 import system
 import tasks
@@ -26,6 +28,19 @@ claim before Corpus.write_sample(source, members, _) {
 
 // Nothing else runs the command. The meter is this program too.
 claim never uses programs except [survey.measure_once, meter.serve]
+
+// Nothing is written but samples, and nothing is removed but a folder that this program made.
+claim never uses files except [
+  files.read,
+  file_details.make_folder,
+  Corpus.write_sample,
+  io.remove_tree,
+  exec.run,
+  exec.start,
+]
+
+claim before io.remove_tree(removed, _) { file_details.make_folder(removed) returned _ }
+claim never uses Corpus.write_sample except [survey.measure_once]
 
 // A row is about the documents that have just been measured.
 claim before report.run_row(row) {

@@ -40,6 +40,7 @@ fn pretend_run(job: Job) -> Measurement {
 }
 
 fn pretend_meter(_program: Str) -> u8 {
+  _ = tasks.sleep(100ms)
   io.write_stdout(json.encode(pretend_run(json.decode<Job>(Env.args()[1])))) catch _ { return 2 }
   0
 }
@@ -196,6 +197,47 @@ test "a sample that would crowd the disk isn't written" with scenarios {
   with_tool(() => {
     scenarios.main_host().edit_disk((edit disk) => { disk.free_bytes = 40_000 })
     expect forecast_of("tally").stdout.contains("no room for 1,280 documents (27.5 KiB)")
+  })
+}
+
+fn samples_left() -> List<Text> {
+  var left = List<Text>()
+  scenarios.main_host().edit_disk((edit disk) => {
+    left = (disk.folders.keys() + disk.files.keys()).filter(path => path.contains("willitfit-"))
+  })
+
+  left
+}
+
+test "no sample is left, however the runs end" with scenarios {
+  with_tool(() => {
+    _ = forecast_of(each("tally", "fragile", "hoard"))
+    expect samples_left() == []
+  })
+}
+
+test "no sample is left if it can't be written" with scenarios {
+  with_tool(() => {
+    scenarios.main_host().edit_disk((edit disk) => { disk.max_file_size = 1000 })
+    result = forecast_of("tally")
+    expect result.exit_code == 2 and not result.stdout.contains("likely to fit")
+    expect samples_left() == []
+  })
+}
+
+test "two forecasts at once don't disturb each other" with scenarios {
+  with_tool(() => {
+    alone = forecast_of("tally").stdout
+    both = [1, 2].map(_ => scenarios.start_command("news.txt tally \{sample}"))
+    expect scenarios.becomes_true(
+      1m,
+      () => samples_left().count(path => path.ends_with(".txt")) == 2,
+    )
+    for tool in both {
+      expect tool.wait_for_exit(10m) == 0 and tool.stdout() == alone
+    }
+
+    expect samples_left() == []
   })
 }
 

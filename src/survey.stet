@@ -154,6 +154,14 @@ fn combine(earlier: Measurement, later: Measurement) -> Measurement {
 
 // Each run gets a new copy, since the last one may have edited its sample or cached results there.
 fn measure_once(corpus: Corpus, members: [Int], plan: Plan) -> Measurement {
+  // The copy is made in a new folder, whose removal is attempted however the run ends.
+  claim before Corpus.write_sample(_, _, copy_path) {
+    last file_details.make_folder(folder, _, _) returned _
+      and copy_path == sample_path(folder, plan)
+  }
+
+  claim after file_details.make_folder(made, _, _) returned _ { io.remove_tree(made) called }
+
   // The command is given the copy that has just been made, and the user's limits.
   claim meter.measure.calls.size <= 1 and Corpus.write_sample.calls.size <= 1
   claim before meter.measure(command, input, limits) {
@@ -169,7 +177,7 @@ fn measure_once(corpus: Corpus, members: [Int], plan: Plan) -> Measurement {
   }
 
   with_scratch_folder(folder => {
-    path: Path = "{folder}/{plan.sample_name}"
+    path = sample_path(folder, plan)
     corpus.write_sample(members, path)
     if not names_sample(plan.command) { return meter.measure(plan.command, path, plan.limits) }
 
@@ -177,6 +185,8 @@ fn measure_once(corpus: Corpus, members: [Int], plan: Plan) -> Measurement {
     meter.measure(plan.command.map(word => word.replace(placeholder, full_path)), none, plan.limits)
   })
 }
+
+fn sample_path(folder: Path, plan: Plan) -> Path { "{folder}/{plan.sample_name}" }
 
 // Like `io.with_temp_folder`, which gives up 5 s after a signal, too soon to remove a large sample.
 fn with_scratch_folder<T: Owned, E>(work: fn(Path) -> T fails E | io.Error) -> T {
