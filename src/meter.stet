@@ -31,6 +31,8 @@ MeterFailed is Shown {
 
 // Runs `command` with the file `input` as its standard input, and discards its output.
 pub fn measure(command: [Text], input: Path?, limits: Limits) -> Measurement {
+  claim before exec.run(_, start) { start.group is :tree(_) }
+
   options = exec.Start {
     input: if input is some(file) { :file(file, :read) } else { :discard },
     group: :tree(0s),
@@ -60,6 +62,9 @@ pub fn serve(encoded_job: Str) -> u8 {
 }
 
 fn run_job(job: Job) -> Measurement {
+  claim before exec.start(_, start) { start.group == :tree(0s) }
+  claim before exceeded(limits, _, _) { limits == job.limits }
+
   // As a tree, the command takes every process that it started with it when it ends or is killed.
   options = exec.Start { input: :inherit, output: :discard, error: :pipe, group: :tree(0s) }
   var gauge = Gauge.new(Process.pid())
@@ -89,6 +94,22 @@ fn watch(
   started: MonotonicTime,
   limits: Limits,
 ) -> Measurement {
+  // Each reading is held against the limits, and the first that's over one ends the command.
+  claim before Gauge.take_reading(_) {
+    exceeded.calls.size == Gauge.take_reading.calls.size and not exceeded returned some(_)
+  }
+
+  claim if succeeds {
+    after exceeded(_, _, _) returned some(_) {
+      result.ending is :stopped(_) and exec.stop(_, :kill) called
+    }
+  }
+
+  // Only a command that exited with 0 by itself gives a curve a point.
+  claim if succeeds and result.ending is :completed {
+    exec.wait_for_end returned :exited(0) and exec.stop never called
+  }
+
   var pause = poll_interval
   while tasks.limit_waits(pause, () => Exec.wait_without_reaping(child)) is :timed_out {
     now = Clock.monotonic()
@@ -109,6 +130,8 @@ fn watch(
 }
 
 fn exceeded(limits: Limits, microseconds: Int, memory: Int) -> runs.Resource? {
+  claim (result is none) == (microseconds <= limits.microseconds and memory <= limits.memory)
+
   if memory > limits.memory { return :memory }
   if microseconds > limits.microseconds { :time } else { none }
 }

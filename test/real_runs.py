@@ -4,6 +4,7 @@ import json
 import os
 import re
 import resource
+import shutil
 import signal
 import subprocess
 import sys
@@ -133,6 +134,26 @@ def test_a_signal_stops_the_command_and_removes_its_sample():
         assert tool.wait() == -number, number
         assert_gone("pids")
         assert not list(SCRATCH.iterdir()), number
+
+
+def test_what_the_command_leaves_in_the_background_is_killed():
+    report = willitfit(*ONE_SAMPLE, "sh", "-c", "setsid sleep 100 & echo $! >> left", code=1)
+    assert "stopped by" not in report and "failed" not in report, report
+    assert_gone("left")
+
+
+def test_the_command_does_not_outlive_a_tool_that_is_killed():
+    tool = start_and_wait_for_command("setsid sleep 100", None)
+    tool.kill()
+    tool.wait()
+    pids = Path("pids").read_text().split()
+    deadline = time.monotonic() + 20
+    while any(Path("/proc", pid).exists() for pid in pids) and time.monotonic() < deadline:
+        time.sleep(0.01)
+
+    assert_gone("pids")
+    for sample in SCRATCH.iterdir():  # SIGKILL can't be caught, so the test has to tidy up.
+        shutil.rmtree(sample)
 
 
 def test_pressing_ctrl_c_again_does_not_cut_the_removal_short():
