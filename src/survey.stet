@@ -122,6 +122,12 @@ fn measure_repeatedly(corpus: Corpus, members: [Int], plan: Plan) -> Measurement
     every meter.measure(_, _, _) returned measurement { measurement.memory <= result.memory }
   }
 
+  claim if succeeds {
+    any meter.measure(_, _, _) returned measurement {
+      measurement.ending == result.ending and measurement.microseconds == result.microseconds
+    }
+  }
+
   started = Clock.monotonic()
   var combined = measure_once(corpus, members, plan)
   for _ in 1..max_repeats {
@@ -163,6 +169,12 @@ fn measure_once(corpus: Corpus, members: [Int], plan: Plan) -> Measurement {
   claim after file_details.make_folder(made, _, _) returned _ { io.remove_tree(made) called }
 
   // The command is given the copy that has just been made, and the user's limits.
+  claim if succeeds {
+    Corpus.write_sample returned _
+      and last meter.measure returned measurement
+      and result == measurement
+  }
+
   claim meter.measure.calls.size <= 1 and Corpus.write_sample.calls.size <= 1
   claim before meter.measure(command, input, limits) {
     limits == plan.limits
