@@ -177,8 +177,5 @@ proof fn no_boundary_inside_a_line(split: Split, text: [u8], start: Int, size: I
   claim boundaries(split, text, start + size)
     == boundaries(split, text, start) + if is_boundary(split, text, start) { [start] } else { [] }
 
-  if size > 1 {
-    no_boundary_inside_a_line(split, text, start, size - 1)
-    prove not is_boundary(split, text, start + size - 1)
-  }
+  if size > 1 { no_boundary_inside_a_line(split, text, start, size - 1) }
 }
