@@ -35,7 +35,8 @@
 - A sample that would take over half of the temporary folder's free space isn't tried, and the
   forecast is made from the smaller ones.
 - A sample is run up to three times, while that has taken under 2 s. The shortest time and the
-  highest memory count.
+  highest memory count. If a repeat doesn't finish, the sample is a lower bound, with that repeat's
+  time and still the highest memory.
 - Time is elapsed time. Memory is what the command's processes together hold in RAM or swap, with
   shared pages counted once, and is never measured as less than about 2 MB in a completed run.
 - Limits are checked every 10 ms, or less often for several huge processes, so a run can overshoot.
@@ -45,7 +46,10 @@
   left out of a curve while it's too small to tell from noise.
 - The top of a range allows for 10 ms and 0.5 MB of unseen growth for each largest sample's worth
   of text.
+- A curve's room for error is 5%, plus its miss and another 5% for each doubling beyond the largest
+  completed sample. An unfinished run outgrows it by using more than that, and 10 ms or 0.5 MB.
 - If an unfinished run has outgrown all of the best curves, the forecast has no upper end.
 - Sizes are powers of 1,024, so `2G` is 2 GiB.
 - A signal that would end the program first stops the command and removes its sample, and a second
   Ctrl-C doesn't hurry that. A signal that was ignored when the program started stays ignored.
+- A sample that can't be removed is named on standard error, and the program carries on.

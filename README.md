@@ -83,20 +83,61 @@ corpus that no longer fits in the disk cache. If the range is too wide, raise th
 
 ## What's proved, and what's tested
 
-Proved, for every input:
+Each of these is proved for every input, unless the program panics first. The words in italics say
+where a proof stops.
+
+**No document is cut.**
+- A single file is divided wherever a line, a paragraph or a marked document begins, and nowhere
+  else. Each byte is in exactly one document.
+- What's written for a sample is the chosen documents, whole, in order, and nothing else. For a
+  folder, it's the whole of each chosen file, under the same name.
+- *Both suppose that the corpus doesn't change meanwhile. Noticing a change, listing a folder's
+  files, and getting the written bytes onto the disk are only tested.*
+
+**Samples are nested.**
 - The documents chosen for a sample include those of every smaller sample, and none twice.
-- Only completed runs supply the measurements that curves are fitted to.
+- Every run is given a new copy of such a sample, all from one draw. Its row is made from the count
+  and the bytes of those very documents, and from what was measured on them.
+- *That the draw is spread evenly over the corpus is only tested.*
+
+**A stopped run is only a lower bound.**
+- A sample counts as completed only if every repeat did, and it keeps their highest memory.
+- Only completed runs supply the measurements that curves are fitted to. An unfinished one changes
+  no curve, prediction or miss.
 - A range is never below what a run, even a stopped one, used on that sample or a smaller one.
+
+**The forecast covers every good curve.**
+- Given four completed samples, all seven curves are tried. Each miss comes from predicting the
+  largest completed sample from the smaller ones alone.
 - A range covers the estimate of every curve whose miss is within 10 points of the best, unless an
-  unfinished run has ruled the curve out. Working out the estimates and misses, and whether such a
-  run has outgrown a curve, is only tested.
+  unfinished run has ruled the curve out. That happens just when the run has used more than the
+  curve predicts for its sample, by more than the room for error in NOTES.md.
+- While one such curve is left, the range is no wider than those curves, their room for error and
+  the allowance for unseen growth make it.
+- *The fitting itself is only tested. So is how often a range holds the truth: at least 9 times in
+  10, for six kinds of simulated growth with 3% noise, at 16 times the largest sample. That the
+  room for error is never negative is checked on every call.*
+
+**Nothing that was seen not to fit is said to fit.**
+- A sample is said to fit if the tops of its ranges do, and the command hasn't failed on it or a
+  smaller one. Otherwise that's only said if, for each top that's too high, a completed run on a
+  sample at least as big stayed under the machine's memory or the deadline.
 - The biggest sample is smaller than any on which the command failed, or reached the machine's
   memory or the deadline. It's judged to fit, and with one more document it wouldn't be.
+- *That no still larger sample would be judged to fit is only tested.*
 
-Only tested:
-- Finding the documents and copying them whole, and leaving the corpus unchanged.
-- The curve fitting, and how often a range holds the truth: at least 9 times in 10, for six kinds of
-  simulated growth with 3% noise, at 16 times the largest sample.
-- Measuring, stopping every process at a limit, and cleaning up after a signal. test/real_runs.py
-  tries these on real processes, and slow/large_folder.sh on a sample of 700,000 files.
-- The command line and the wording of the report.
+**The command is stopped at its limits.**
+- It's started as a tree of processes that end together, and the first reading that's over a limit
+  is followed by a kill. It counts as completed only if it exits with 0 by itself.
+- *Taking the readings, how often that's done, and that every process then dies are only tested.*
+
+**The corpus is left alone, and samples are removed.**
+- The program writes files only for a sample, in a folder that it has just made, and removes only
+  such folders. Whether a run returns or fails, it then tries to remove that folder.
+- *That the removal succeeds, and that a signal leads to it, are only tested. The tests send every
+  signal that can be caught and would end the program. NOTES.md lists those that can't be caught.
+  Nothing limits what the command itself writes.*
+
+The command line, the wording and rounding of the report, and passing a job and its measurement
+between the program's two processes are only tested. test/real_runs.py tries limits and signals on
+real processes, and slow/large_folder.sh interrupts a run on a sample of 700,000 files.

@@ -170,6 +170,7 @@ pub fn find_offsets(file: io.File, split: Split) -> List<Size> {
   splitter.offsets
 }
 
+// A line adds at most one boundary, at its start.
 proof fn no_boundary_inside_a_line(split: Split, text: [u8], start: Int, size: Int) {
   require 0 <= start, 1 <= size <= line_from(text, start).size
   decreases size
