@@ -18,6 +18,11 @@ fn pretend_run(job: Job) -> Measurement {
     return Measurement { ending: :failed("exited with code 1"), microseconds: 1000, memory, errors }
   }
 
+  // Above 2,000 documents, this keeps 1 MiB for each of them.
+  if job.command[0] == "leap" and lines > 2000 {
+    return Measurement { ending: :completed, microseconds, memory: lines << 20 }
+  }
+
   // On 320 documents, this takes 3 GiB the first time, and hangs after that.
   if job.command[0] == "moody" and lines == 320 {
     if io.exists("/tmp/tried") {
@@ -151,6 +156,19 @@ test "memory decides the biggest sample" with scenarios {
     expect forecast_of("hoard", "--machine-memory 64G").stdout.ends_with("""
       The whole corpus is likely to fit in 64.0 GiB of memory.
       Biggest sample likely to fit: 10,000 documents (215 KiB).
+
+      """)
+  })
+}
+
+// The samples take about 10 MiB, until the last takes 2.4 GiB. The whole corpus would take 9.8 GiB.
+test "a cost that leaps on the largest sample isn't forecast to stay there" with scenarios {
+  with_tool(() => {
+    expect forecast_of("leap").stdout.ends_with("""
+        memory  at least 2.4 GiB. The best curves fall far short of that sample, so there's no upper end
+
+      The whole corpus may or may not fit in 8.0 GiB of memory.
+      Biggest sample likely to fit: 2,500 documents (53.7 KiB).
 
       """)
   })
