@@ -114,3 +114,22 @@ test "with 3% noise, 9 ranges in 10 hold the truth at 16 times the largest sampl
 
   expect hits >= 36
 }
+
+type Rung = Int where 1 <= it <= 7
+type Doublings = Int where 1 <= it <= 12
+
+// A script may change its method at some size, and cost many times as much from there on. The test
+// asks only for half of the truth, or of growth in proportion, since no curve has such a step.
+test "after a leap in cost, the top of the range still grows with the corpus" (
+  growth: Growth,
+  leap_at: Rung,
+  leap: Doublings,
+  reach: Doublings,
+) {
+  factor = F64(1 << leap)
+  leaping = timed(n => growth.seconds(n) * if n >= F64(100 << leap_at) { factor } else { 1.0 })
+  truth = factor * growth.seconds(F64(12_800 << reach))
+  in_proportion = leaping[7].seconds * F64(1 << reach)
+  top = Forecast.new(leaping, :time).range(sample_of(12_800 << reach)).high
+  expect top >= min(truth, in_proportion) / 2.0
+}
