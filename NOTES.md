@@ -48,7 +48,8 @@
   of text.
 - A curve's room for error is 5%, plus its miss and another 5% for each doubling beyond the largest
   completed sample. An unfinished run outgrows it by using more than that, and 10 ms or 0.5 MB.
-- If an unfinished run has outgrown all of the best curves, the forecast has no upper end.
+- The forecast has no upper end if each of the best curves has been outgrown by an unfinished run,
+  or gives under half of what the largest completed sample used, even when it's fitted to that too.
 - Sizes are powers of 1,024, so `2G` is 2 GiB.
 - A signal that would end the program first stops the command and removes its sample, and a second
   Ctrl-C doesn't hurry that. A signal that was ignored when the program started stays ignored.

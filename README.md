@@ -79,7 +79,8 @@ fitted to it.
 
 No forecast can see a cost that only begins beyond the samples, such as one huge document, or a
 corpus that no longer fits in the disk cache. If the range is too wide, raise the limits or
-`--largest`.
+`--largest`. If the cost leaps from one sample to the next, the range may have no upper end, and it
+helps to set `--smallest` beyond the leap.
 
 ## What's proved, and what's tested
 
@@ -112,8 +113,9 @@ where a proof stops.
 - A range covers the estimate of every curve whose miss is within 10 points of the best, unless an
   unfinished run has ruled the curve out. That happens just when the run has used more than the
   curve predicts for its sample, by more than the room for error in NOTES.md.
-- While one such curve is left, the range is no wider than those curves, their room for error and
-  the allowance for unseen growth make it.
+- A range has an upper end only if one of those curves, refitted, gives at least half of what the
+  largest completed sample used. It's then no wider than those curves, their room for error and the
+  allowance for unseen growth make it.
 - *The fitting itself is only tested. So is how often a range holds the truth: at least 9 times in
   10, for six kinds of simulated growth with 3% noise, at 16 times the largest sample. That the
   room for error is never negative is checked on every call.*

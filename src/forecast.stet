@@ -18,6 +18,7 @@ type Leeway = F64 where it >= 1.0
 pub data Candidate {
   curve: Curve,
   tested_at: F64,     // the size of the largest completed sample
+  measured: Amount,   // what that sample used
   predicted: Amount,  // for that sample, from the smaller ones alone
   miss: Amount,       // how far off that was, as a fraction
   fit: Fit,           // to all of the completed samples
@@ -49,6 +50,7 @@ spec fn was_tested(candidate: Candidate, points: [Point], resolution: F64) -> Bo
   last = points.last() else return false
   others = points[..points.size - 1]
   candidate.tested_at == last.size
+    and candidate.measured == last.cost
     and others.size >= 3
     and resolution > 0.0
     and candidate.predicted == curves.fit(candidate.curve, others, resolution).at(last.size)
@@ -73,7 +75,7 @@ fn test_curves(points: [Point], resource: Resource) -> List<Candidate> {
     predicted = curves.fit(curve, smaller, resource.resolution).at(largest.size)
     miss = (predicted - largest.cost).abs() / (largest.cost + resource.resolution)
     fit = curves.fit(curve, points, resource.resolution)
-    Candidate { curve, tested_at: largest.size, predicted, miss, fit }
+    Candidate { curve, tested_at: largest.size, measured: largest.cost, predicted, miss, fit }
   })
 }
 
@@ -161,6 +163,17 @@ pub fn Forecast.standing(self, candidate: Candidate) -> Standing {
   if @has_outgrown(candidate) { :outgrown } else { :covered }
 }
 
+// Whether the curve gives at least half of what the largest completed sample used, now that it has
+// been fitted to it. One that's further off has treated a leap in cost as an outlier.
+fn Forecast.comes_near(self, candidate: Candidate) -> Bool {
+  candidate.measured <= 2.0 * candidate.fit.at(candidate.tested_at) + @resource.resolution
+}
+
+// Whether the forecast has an upper end.
+fn Forecast.has_top(self) -> Bool {
+  @candidates.any(candidate => @standing(candidate) is :covered and @comes_near(candidate))
+}
+
 // What one curve expects a sample to need.
 pub fn Forecast.estimate(self, candidate: Candidate, sample: Sample) -> Amount {
   claim result >= candidate.fit.at(size_of(sample))
@@ -188,8 +201,8 @@ pub fn Forecast.range(self, sample: Sample) -> Range {
     }
   }
 
-  // It's no wider than those curves make it.
-  claim if any candidate in @candidates { @standing(candidate) == :covered } {
+  // It's no wider than those curves make it, if one of them comes near the largest sample.
+  claim if @has_top() {
     (any candidate in @candidates {
       @standing(candidate) == :covered and result.low == @range_of(candidate, sample).low
     })
@@ -203,9 +216,10 @@ pub fn Forecast.range(self, sample: Sample) -> Range {
     if run.sample.documents <= sample.documents { run.used(@resource) <= result.low }
   }
 
-  // It has a top only if there's a curve that no unfinished run has outgrown.
-  claim result.high == F64.infinity()
-    or any candidate in @candidates { not @has_outgrown(candidate) }
+  // It has a top only if there's a good curve that no run has left far behind.
+  claim result.high == F64.infinity() or any candidate in @candidates {
+    @fits_well(candidate) and not @has_outgrown(candidate) and @comes_near(candidate)
+  }
 
   var hull: Range? = none
   for candidate in @candidates {
@@ -215,7 +229,8 @@ pub fn Forecast.range(self, sample: Sample) -> Range {
     hull = Range { low: min(wider.low, own.low), high: max(wider.high, own.high) }
   }
 
-  hull else Range { low: lower_bound(@runs, @resource, sample), high: F64.infinity() }
+  if hull is some(range) and @has_top() { return range }
+  Range { low: lower_bound(@runs, @resource, sample), high: F64.infinity() }
 }
 
 // One curve's estimate, with room for error on both sides.

@@ -74,13 +74,13 @@ test "a stopped run rules a curve out only beyond its room for error" {
   expect forecast.curves_that_are(standing).has(:linear)
 }
 
-test "whatever was measured, a run that's stopped at once leaves the forecast its top" (
+test "whatever was measured, a run that's stopped at once leaves the range as it was" (
   costs: [u32; 5],
   limit: Resource,
 ) {
   completed = List.filled_by(5, step => run_of(1 << step, :completed, F64(costs[step]), 1e7))
   forecast = Forecast.new(completed + [run_of(32, :stopped(limit), 0.0, 0.0)], :time)
-  expect forecast.range(whole).high.is_finite()
+  expect forecast.range(whole) == Forecast.new(completed, :time).range(whole)
 }
 
 test "too few completed samples give only a lower bound" {
@@ -115,11 +115,23 @@ test "with 3% noise, 9 ranges in 10 hold the truth at 16 times the largest sampl
   expect hits >= 36
 }
 
+test "whatever was measured, costs that stay within a factor of two have a top" (costs: [u8; 5]) {
+  completed =
+    List.filled_by(5, step => run_of(1 << step, :completed, 256.0 + F64(costs[step]), 1e7))
+  expect Forecast.new(completed, :time).range(whole).high.is_finite()
+}
+
+test "a leap that a curve can follow leaves the forecast its top" {
+  factor = each(1.5, 3.0, 5.0)
+  leaping = timed(n => if n > 10_000.0 { factor } else { 1.0 })
+  expect Forecast.new(leaping, :time).range(whole).high.is_finite()
+}
+
 type Rung = Int where 1 <= it <= 7
 type Doublings = Int where 1 <= it <= 12
 
 // A script may change its method at some size, and cost many times as much from there on. The test
-// asks only for half of the truth, or of growth in proportion, since no curve has such a step.
+// asks only for 80% of the truth, or of growth in proportion, since no curve has such a step.
 test "after a leap in cost, the top of the range still grows with the corpus" (
   growth: Growth,
   leap_at: Rung,
@@ -131,5 +143,5 @@ test "after a leap in cost, the top of the range still grows with the corpus" (
   truth = factor * growth.seconds(F64(12_800 << reach))
   in_proportion = leaping[7].seconds * F64(1 << reach)
   top = Forecast.new(leaping, :time).range(sample_of(12_800 << reach)).high
-  expect top >= min(truth, in_proportion) / 2.0
+  expect top >= 0.8 * min(truth, in_proportion)
 }

@@ -124,7 +124,14 @@ fn range_text(growth: Forecast, whole: Sample) -> Text {
   low = amount_text(range.low, growth.resource)
   if range.high.is_finite() { return "{low} to {amount_text(range.high, growth.resource)}" }
   if growth.candidates.is_empty() { return "at least {low}" }
-  "at least {low}. The unfinished run outgrew the best curves, so there's no upper end"
+
+  cause = if growth.candidates.any(candidate => growth.standing(candidate) is :covered) {
+    "The best curves fall far short of that sample"
+  } else {
+    "The unfinished run outgrew the best curves"
+  }
+
+  "at least {low}. {cause}, so there's no upper end"
 }
 
 fn capacity_text(capacity: Capacity) -> Text {
