@@ -1,5 +1,6 @@
 #!/usr/bin/env python3
 """Runs the built program on real commands, for what only the operating system can show."""
+import ctypes
 import json
 import os
 import re
@@ -24,8 +25,16 @@ def python(code, *arguments):
     return [sys.executable, "-S", "-c", "import os, sys, time\n" + code, *arguments]
 
 
+def drop_privileges():
+    """Makes permissions apply to the next program, even if the tests are run by root."""
+    pr_capbset_drop = 24
+    for capability in range(64):
+        ctypes.CDLL(None).prctl(pr_capbset_drop, capability, 0, 0, 0)
+
+
 def willitfit(*arguments, code):
-    result = subprocess.run([os.environ["PROGRAM"], *arguments], capture_output=True, text=True)
+    command = [os.environ["PROGRAM"], *arguments]
+    result = subprocess.run(command, capture_output=True, text=True, preexec_fn=drop_privileges)
     assert result.returncode == code and not result.stderr, result
     assert not list(SCRATCH.iterdir()), "a sample was left behind"
     return result.stdout
@@ -87,6 +96,34 @@ time.sleep(100)"""
     report = willitfit("--memory-limit", "150M", "news.txt", *python(workers), code=1)
     assert "stopped by the memory limit" in report, report
     assert_gone("hungry")
+
+
+def test_the_memory_limit_holds_after_the_main_thread_has_exited():
+    threaded = """
+import ctypes, threading
+def work():
+    time.sleep(0.2)
+    held = b'x' * (200 << 20)
+    time.sleep(100)
+threading.Thread(target=work).start()
+ctypes.CDLL(None).pthread_exit(0)"""
+    limits = ["--memory-limit", "150M", "--time-limit", "10s"]
+    report = willitfit(*limits, "news.txt", *python(threaded), code=1)
+    assert "stopped by the memory limit" in report, report
+
+
+# Linux hides a process's pages if it's set-user-ID, or if it asks, as this one does.
+def test_the_memory_limit_adds_up_processes_whose_pages_are_hidden():
+    workers = """
+import ctypes
+pr_set_dumpable = 4
+ctypes.CDLL(None).prctl(pr_set_dumpable, 0, 0, 0, 0)
+os.fork(); os.fork()
+held = b'x' * (60 << 20)
+time.sleep(100)"""
+    limits = ["--memory-limit", "150M", "--time-limit", "10s"]
+    report = willitfit(*limits, "news.txt", *python(workers), code=1)
+    assert "stopped by the memory limit" in report, report
 
 
 def test_shared_and_reserved_memory_is_not_counted_again():
