@@ -1,3 +1,4 @@
+import file_details
 import system { FakeDisk }
 
 with Fs, Disk, FileInfo, FileControl = FakeDisk.new()
@@ -35,6 +36,38 @@ test "the peak is the sum over the command's processes, and nobody else's" {
 
   io.remove_tree("/proc/13")
   expect gauge.settled_kilobytes() == 700
+}
+
+data Worker { parent: u8, kilobytes: u16, has_main_thread: Bool, hides_pages: Bool }
+
+// Once its main thread has exited, a process's memory shows only under its other threads.
+fn set_worker(id: Int, parent: Int, worker: Worker) {
+  set_thread("/proc/{id}", parent, worker, is_running: worker.has_main_thread)
+  set_thread("/proc/{id}/task/{id}", parent, worker, is_running: worker.has_main_thread)
+  set_thread("/proc/{id}/task/{id + 1}", parent, worker, is_running: true)
+}
+
+fn set_thread(folder: Path, parent: Int, worker: Worker, is_running: Bool) {
+  io.make_folders(folder)
+  io.save("{folder}/status", "PPid:\t{parent}\n")
+  if not is_running { return }
+
+  // No two along a line of descent have the same size, so none looks like a child of vfork.
+  io.append_lines("{folder}/status", "VmSize:\t{parent} kB\nVmRSS:\t{worker.kilobytes} kB\n")
+  io.save("{folder}/smaps_rollup", "Pss: {worker.kilobytes} kB\n")
+  if worker.hides_pages { file_details.chmod("{folder}/smaps_rollup", 0) }
+}
+
+test "every process's own memory counts, however little of it /proc shows" (workers: List<Worker>) {
+  var gauge = new_gauge(), ids: List<Int> = [10], total = 0
+  for index, worker in workers.first_items(8) {
+    id = 100 + 2 * index
+    set_worker(id, ids[Int(worker.parent) % ids.size], worker)
+    ids.push(id)
+    total += worker.kilobytes
+  }
+
+  expect gauge.settled_kilobytes() == total
 }
 
 test "pages that workers share are counted once" {
