@@ -38,7 +38,8 @@
   highest memory count. If a repeat doesn't finish, the sample is a lower bound, with that repeat's
   time and still the highest memory.
 - Time is elapsed time. Memory is what the command's processes together hold in RAM or swap, with
-  shared pages counted once, and is never measured as less than about 2 MB in a completed run.
+  shared pages counted once, and is never measured as less than about 2 MB in a completed run. A
+  process that hides its pages, as a set-user-ID one does, has its shared ones counted in full.
 - Limits are checked every 10 ms, or less often for several huge processes, so a run can overshoot.
 - When the command exits, whatever it left in the background is killed.
 - A failed run ends the sampling, and counts as a lower bound too.

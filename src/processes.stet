@@ -3,7 +3,8 @@
 import io
 import unix { SignalKind }
 
-data Status { parent: Int, address_space: Int, in_use: Int }
+// `folder` is where in /proc it was read.
+data Status { folder: Path, parent: Int, address_space: Int, in_use: Int }
 
 // Follows a command that the process `root` starts as a `:tree`. Root's one child is then the
 // runtime's tracker, which adopts the command's orphans, and all that's below it is the command's.
@@ -39,7 +40,7 @@ pub fn Gauge.take_reading(edit self) {
 
   // Reading the shares walks every page, so it's skipped if the sum couldn't be a new peak.
   if settled.sum(id => statuses[id].in_use) > @peak {
-    @peak = max(@peak, settled.sum(id => read_share(id) else 0))
+    @peak = max(@peak, settled.sum(id => read_share(statuses[id])))
   }
 }
 
@@ -64,12 +65,37 @@ fn mirrors_parent(child: Status, statuses: Map<Int, Status>) -> Bool {
 
 fn process_ids() -> List<Int> { io.list_names("/proc").filter_map(name => name.to_int()) }
 
+fn thread_ids(id: Int) -> List<Int> {
+  names = io.list_names("/proc/{id}/task") catch io.Error {
+    reason: :missing | :denied | :other,
+    ..,
+  } {
+    return []
+  }
+
+  names.filter_map(name => name.to_int())
+}
+
 // Returns none if the process has exited.
 fn read_status(id: Int) -> Status? {
-  text = try read_details("/proc/{id}/status")
+  status = try read_status_in("/proc/{id}")
+  if status.address_space > 0 { return status }
 
-  // A process that's exiting, or that belongs to the kernel, has no lines about memory.
+  // Once its main thread has exited, a process's memory shows only under its other threads.
+  for thread in thread_ids(id) {
+    other = read_status_in("/proc/{id}/task/{thread}") else continue
+    if other.address_space > 0 { return other }
+  }
+
+  status
+}
+
+fn read_status_in(folder: Path) -> Status? {
+  text = try read_details("{folder}/status")
+
+  // A thread that's exiting, or that belongs to the kernel, has no lines about memory.
   Status {
+    folder,
     parent: try field(text, "PPid:"),
     address_space: memory_field(text, "VmSize:"),
     in_use: memory_field(text, "VmRSS:") + memory_field(text, "VmSwap:"),
@@ -77,9 +103,14 @@ fn read_status(id: Int) -> Status? {
 }
 
 // The memory that a process uses, with each shared page divided among those that share it, as
-// forked workers do.
-fn read_share(id: Int) -> Int? {
-  text = try read_details("/proc/{id}/smaps_rollup")
+// forked workers do. If its pages are hidden, as a set-user-ID program's are, they all count.
+fn read_share(status: Status) -> Int {
+  text = io.read("{status.folder}/smaps_rollup") catch e {
+    if e.reason is :denied { return status.in_use }
+    if e.reason is :missing | :other { return 0 }  // It has exited.
+    fail e
+  }
+
   memory_field(text, "Pss:") + memory_field(text, "SwapPss:")
 }
 
