@@ -70,6 +70,12 @@ def test_a_command_that_wrecks_its_sample_leaves_the_corpus_alone():
     assert all(open(name, "rb").read() == name[6:] for name in names)
 
 
+def test_a_sample_that_the_command_made_read_only_is_removed():
+    archive = 'mkdir "$1.out"; cp "$1" "$1.out"; chmod -R a-w "$1.out"'
+    report = willitfit(*ONE_SAMPLE, "sh", "-c", archive, "sh", "{sample}", code=1)
+    assert "failed" not in report, report
+
+
 def test_arguments_arrive_unchanged():
     check = r"assert sys.argv[1:] == ['', '--seed', '{} \"a b\"', 'caf\udce9'], sys.argv"
     report = willitfit(*ONE_SAMPLE, *python(check, "", "--seed", '{} "a b"', b"caf\xe9"), code=1)
