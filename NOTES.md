@@ -54,4 +54,5 @@
 - Sizes are powers of 1,024, so `2G` is 2 GiB.
 - A signal that would end the program first stops the command and removes its sample, and a second
   Ctrl-C doesn't hurry that. A signal that was ignored when the program started stays ignored.
-- A sample that can't be removed is named on standard error, and the program carries on.
+- A sample is removed with whatever the command put beside it, even if that's read-only. One that
+  can't be removed is named on standard error, and the program carries on.

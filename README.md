@@ -134,8 +134,9 @@ where a proof stops.
 - *Taking the readings, how often that's done, and that every process then dies are only tested.*
 
 **The corpus is left alone, and samples are removed.**
-- The program writes files only for a sample, in a folder that it has just made, and removes only
-  such folders. Whether a run returns or fails, it then tries to remove that folder.
+- The program writes files only for a sample, in a folder that it has just made. It removes only
+  such folders, and changes permissions only in them. Whether a run returns or fails, it then tries
+  to remove that folder.
 - *That the removal succeeds, and that a signal leads to it, are only tested. The tests send every
   signal that can be caught and would end the program. NOTES.md lists those that can't be caught.
   Nothing limits what the command itself writes.*

@@ -29,16 +29,19 @@ claim before Corpus.write_sample(source, members, _) {
 // Nothing else runs the command. The meter is this program too.
 claim never uses programs except [survey.measure_once, meter.serve]
 
-// Nothing is written but samples, and nothing is removed but a folder that this program made.
+// Nothing is written but samples, and nothing is unlocked or removed but a folder that this program
+// made.
 claim never uses files except [
   files.read,
   file_details.make_folder,
   Corpus.write_sample,
+  survey.unlock_folders,
   io.remove_tree,
   exec.run,
   exec.start,
 ]
 
+claim before survey.unlock_folders(unlocked) { file_details.make_folder(unlocked) returned _ }
 claim before io.remove_tree(removed, _) { file_details.make_folder(removed) returned _ }
 claim never uses Corpus.write_sample except [survey.measure_once]
 

@@ -1,5 +1,6 @@
 // Runs the command on one sample after another, until one doesn't complete.
 import file_details
+import file_trees
 import io
 import system
 import tasks
@@ -214,7 +215,39 @@ fn with_scratch_folder<T: Owned, E>(work: fn(Path) -> T fails E | io.Error) -> T
 }
 
 fn remove_scratch_folder(folder: Path) {
-  tasks.uncanceled(removal_time, () => io.remove_tree(folder, durable: false)) catch e {
+  tasks.uncanceled(removal_time, () => {
+    io.remove_tree(folder, durable: false) catch io.Error { reason: :denied, .. } {
+      unlock_folders(folder)
+      io.remove_tree(folder, durable: false)
+    }
+  }) catch e {
     Log.line("willitfit: a sample couldn't be removed: {e}")
   }
+}
+
+// The command may have made its folders read-only. Files are left as they are, since their modes
+// don't hinder a removal, and one may be a hard link to a file of the user's.
+pub fn unlock_folders(path: Path) {
+  // It only sets modes, of `path` and below it. Neither call follows a link.
+  claim never uses files except [
+    files.read,
+    file_details.chmod,
+    io.Folder.open_to_edit,
+    file_details.set_metadata,
+  ]
+  claim before file_details.chmod(changed, _) { changed == path }
+  claim before io.Folder.open_to_edit(opened) { opened == path }
+  claim before file_details.set_metadata<io.Folder>(folder, _) {
+    any io.Folder.open_to_edit(_) returned opened { identical(folder, opened) }
+  }
+
+  file_details.chmod(path, 0o700)
+  top = io.Folder.open_to_edit(path)
+  file_trees.walk_in(top, entry => {
+    if entry.event is :found(:folder) {
+      file_details.set_metadata(top, system.decode_file_name(entry.relative_path), mode: 0o700)
+    }
+
+    :enter
+  })
 }

@@ -33,3 +33,8 @@ test "whatever modes the command leaves, its folder is removed and the corpus ke
   expect io.list_names("/tmp") == ["corpus"] and io.list_names("/tmp/corpus") == ["a.txt"]
   expect file_details.metadata("/tmp/corpus", follow: false)?.mode == before
 }
+
+test "a folder that can't even be listed is removed" {
+  with_scratch_folder(folder => make_locked_folders(folder, 0, [(0, 0)]))
+  expect io.list_names("/tmp") == []
+}
