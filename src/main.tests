@@ -23,6 +23,11 @@ fn pretend_run(job: Job) -> Measurement {
     return Measurement { ending: :completed, microseconds, memory: lines << 20 }
   }
 
+  // This loads a model, and keeps 1 MiB for each document in a cache that holds 3,750.
+  if job.command[0] == "cache" {
+    return Measurement { ending: :completed, microseconds, memory: (550 + min(lines, 3750)) << 20 }
+  }
+
   // On 320 documents, this takes 3 GiB the first time, and hangs after that.
   if job.command[0] == "moody" and lines == 320 {
     if io.exists("/tmp/tried") {
@@ -195,6 +200,19 @@ test "a corpus that was run whole is measured, not forecast" with scenarios {
     result = forecast_of("tally", "--smallest 99999")
     expect result.exit_code == 0
     expect result.stdout.contains("needs no forecast:\n  time    10.1 s\n  memory  19.8 MiB\n")
+  })
+}
+
+test "a corpus that was seen to fit is said to, even if the curves overshoot" with scenarios {
+  with_tool(() => {
+    flags = "--smallest 625 --largest 10000 --machine-memory 4400M --memory-limit 6G"
+    expect forecast_of("cache", flags).stdout.ends_with("""
+        memory  4.2 GiB
+
+      The whole corpus is likely to fit in 4.3 GiB of memory.
+      Biggest sample likely to fit: 10,000 documents (215 KiB).
+
+      """)
   })
 }
 
