@@ -67,8 +67,20 @@ pub fn Outlook.verdict(self, sample: Sample) -> Verdict {
     result == :fits
   }
 
+  // What has been seen counts for more than any curve, either way.
   claim every run in @runs {
     if run.sample.documents <= sample.documents and did_not_fit(run, @capacity) { result != :fits }
+  }
+
+  claim if (any run in @runs {
+    run.ending is :completed
+      and run.sample.documents >= sample.documents
+      and not did_not_fit(run, @capacity)
+  })
+      and every run in @runs {
+        if did_not_fit(run, @capacity) { run.sample.documents > sample.documents }
+      } {
+    result == :fits
   }
 
   time = judge(@time, sample, @capacity.seconds)
