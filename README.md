@@ -72,7 +72,7 @@ Samples double until a run is stopped or fails. Seven curves are fitted to all t
 but the largest. *Predicted* is what each then expects for the largest, and *miss* is how wrong it
 was. Every curve within 10 points of the best miss is refitted with the largest sample, and goes
 into the forecast. The range covers them all, and widens the further it has to reach. A sample is
-*likely to fit* if the top of its range does.
+*likely to fit* if the top of its range does, or if one at least as big was seen to.
 
 A row with `>` is only a lower bound. It can raise the forecast or rule a curve out, but no curve is
 fitted to it.
@@ -124,6 +124,8 @@ where a proof stops.
 - A sample is said to fit if the tops of its ranges do, and the command hasn't failed on it or a
   smaller one. Otherwise that's only said if, for each top that's too high, a completed run on a
   sample at least as big stayed under the machine's memory or the deadline.
+- Whatever the curves say, a sample is said to fit if a completed run on one at least as big did,
+  unless it or a smaller one was also seen not to.
 - The biggest sample is smaller than any on which the command failed, or reached the machine's
   memory or the deadline. It's judged to fit, and with one more document it wouldn't be.
 - *That no still larger sample would be judged to fit is only tested.*

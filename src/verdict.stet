@@ -1,7 +1,7 @@
 // Decides how much of the corpus is likely to fit the machine.
 import ./curves { Amount }
 import ./forecast { Forecast }
-import ./runs { Run }
+import ./runs { Run, lower_bound }
 import ./samples { Draw, Sample }
 
 // What the full run may use. `seconds` is none if it may take as long as it needs.
@@ -93,17 +93,21 @@ pub fn Outlook.verdict(self, sample: Sample) -> Verdict {
 
 fn judge(forecast: Forecast, sample: Sample, capacity: Amount?) -> Verdict {
   available = capacity else return :fits
-  range = forecast.range(sample)
 
-  // A completed run that contained the sample settles it, however wide the range is.
+  // A completed run that contained the sample settles it, wherever the range is, unless a part of
+  // the sample has been seen not to fit.
   was_seen_to_fit = forecast.runs.any(run => {
     run.ending is :completed
       and run.sample.documents >= sample.documents
       and run.used(forecast.resource) < available
   })
 
+  least = lower_bound(forecast.runs, forecast.resource, sample)
+  if was_seen_to_fit and least < available { return :fits }
+
+  range = forecast.range(sample)
   if range.low >= available { return :too_big }
-  if range.high < available or was_seen_to_fit { :fits } else { :unsure }
+  if range.high < available { :fits } else { :unsure }
 }
 
 // Returns none if not even one document is likely to fit.
