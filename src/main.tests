@@ -292,6 +292,13 @@ fn refusal(arguments: Str) -> Text {
   result.stderr
 }
 
+test "a command that names the corpus is refused, however it's spelled" with scenarios {
+  word = each("./news.txt", "/here/news.txt", "texts/../news.txt", "--input=news.txt")
+  with_tool(() => {
+    expect refusal("news.txt sed -i 1d {word}").contains("would read the whole corpus")
+  })
+}
+
 test "mistakes are explained before anything runs" with scenarios {
   with_tool(() => {
     write_file("empty.txt", "")
