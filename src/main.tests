@@ -58,7 +58,14 @@ fn pretend_meter(_program: Str) -> u8 {
 fn with_tool(scene: fn()) {
   news = "a short piece of news\n".repeat(10_000)
   files: List<(Str, [u8])> = [("news.txt", news), ("texts/a.txt", "a"), ("/tmp/other", "")]
-  scenarios.run(main, autostart: false, files: files, other_programs: pretend_meter, scene)
+  scenarios.run(
+    main,
+    autostart: false,
+    settings: ["PWD=/here"],
+    files: files,
+    other_programs: pretend_meter,
+    scene,
+  )
 }
 
 fn forecast_of(command: Str, flags: Str = "") -> CommandResult {
@@ -296,6 +303,35 @@ test "a command that names the corpus is refused, however it's spelled" with sce
   word = each("./news.txt", "/here/news.txt", "texts/../news.txt", "--input=news.txt")
   with_tool(() => {
     expect refusal("news.txt sed -i 1d {word}").contains("would read the whole corpus")
+  })
+}
+
+table Detour | text: Str {
+  here       | "./"
+  slashes    | ".//"
+  below      | "texts/../"
+  above      | "../here/"
+}
+
+data Spelling { is_absolute: Bool, detours: List<Detour> }
+
+fn Spelling.of(self, name: Str) -> Text {
+  start = if @is_absolute { "/here/" } else { "" }
+  start + @detours.first_items(4).map(detour => detour.text).join("") + name
+}
+
+test "a command is refused just when one of its paths is the corpus's" (
+  of_corpus: Spelling,
+  in_command: Spelling,
+  is_in_option: Bool,
+  is_corpus: Bool,
+) with scenarios {
+  path = in_command.of(if is_corpus { "news.txt" } else { "texts/news.txt" })
+  word = if is_in_option { "--input={path}" } else { path }
+  with_tool(() => {
+    result = run_command("--largest 1 {of_corpus.of("news.txt")} tally /tmp/other {word}")
+    expect result.stderr.contains("would read the whole corpus") == is_corpus
+    expect result.stdout.contains("Biggest sample") != is_corpus
   })
 }
 
