@@ -31,6 +31,8 @@
 - A file with a NUL in its first 4 KiB is refused, as compressed or UTF-16.
 - A sample's documents are in the corpus's order, and its name is `sample` with the corpus's
   extension.
+- A command with no `{sample}` is refused if one of its words is a path to the corpus, or gives one
+  after `=`. That doesn't see a link, or a path inside a script or a shell line.
 - If the corpus is seen to change between runs, the program stops with no forecast.
 - A sample that would take over half of the temporary folder's free space isn't tried, and the
   forecast is made from the smaller ones.

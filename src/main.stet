@@ -77,7 +77,7 @@ fn available_memory() -> Int {
 fn run(given: Options) -> u8 {
   // This comes before the index of the corpus takes its share, which the full run won't lose.
   available = available_memory()
-  command = given.command_words()
+  command = given.command_words(Env.get("PWD") else "")
   texts = Corpus.open(given.corpus.path(), given.split())
   plan = given.plan(command, texts, available)
   draw = Draw.new(texts.lengths, given.seed)

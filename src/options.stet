@@ -66,14 +66,39 @@ pub fn Options.split(self) -> Split? {
   if @paragraphs { :paragraphs } else { none }
 }
 
-pub fn Options.command_words(self) -> List<Text> {
+pub fn Options.command_words(self, working_folder: Str) -> List<Text> {
   var words = @command.texts()
   if words.first() == "--" { words.remove(0) }
 
   program = words.first() else fail Mistake.no_command
   if program.starts_with("-") { fail Mistake.late_option }
-  if not names_sample(words) and words[1..].has(@corpus.text()) { fail Mistake.names_corpus }
+
+  names_corpus = words[1..].any(word => names_path(word, @corpus.text(), working_folder))
+  if names_corpus and not names_sample(words) { fail Mistake.names_corpus }
   words
+}
+
+// Whether the word is the path, or gives it as a value, as `--input=PATH` does.
+fn names_path(word: Str, path: Str, working_folder: Str) -> Bool {
+  wanted = resolve(path, working_folder)
+  resolve(word, working_folder) == wanted
+    or (word.cut('=') is (_, some(value)) and resolve(value, working_folder) == wanted)
+}
+
+// Returns the names that lead to `path` from the root. It follows no link, since this program may
+// not look at the command's other files.
+fn resolve(path: Str, working_folder: Str) -> List<Text> {
+  absolute: Text = if path.starts_with("/") { path } else { "{working_folder}/{path}" }
+  var names = List<Text>()
+  for name in absolute.split('/') {
+    match name {
+      "" | "." => {}
+      ".." => _ = names.pop()
+      else => names.push(name)
+    }
+  }
+
+  names
 }
 
 pub fn Options.plan(self, command: [Text], corpus: Corpus, available_memory: Int) -> Plan {
