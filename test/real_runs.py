@@ -82,6 +82,12 @@ def test_arguments_arrive_unchanged():
     assert "failed" not in report, report
 
 
+def test_a_command_may_name_thousands_of_files():
+    lexicons = [f"lexicons/language-{n:04}/words.txt" for n in range(5000)]
+    report = willitfit(*ONE_SAMPLE, *python("assert len(sys.argv) == 5001", *lexicons), code=1)
+    assert "failed" not in report, report
+
+
 def test_the_time_limit_kills_even_a_process_that_ran_away():
     script = "setsid sh -c 'echo $$ >> timed; exec sleep 100' & echo $$ >> timed; trap '' TERM; wait"
     report = willitfit("--time-limit", "2s", "news.txt", "sh", "-c", script, code=1)
