@@ -3,6 +3,7 @@
 import ctypes
 import json
 import os
+import random
 import re
 import resource
 import shutil
@@ -86,6 +87,16 @@ def test_a_command_may_name_thousands_of_files():
     lexicons = [f"lexicons/language-{n:04}/words.txt" for n in range(5000)]
     report = willitfit(*ONE_SAMPLE, *python("assert len(sys.argv) == 5001", *lexicons), code=1)
     assert "failed" not in report, report
+
+
+def test_any_arguments_that_linux_accepts_arrive_unchanged():
+    draw = random.Random(1)
+    record = "open('words', 'wb').write(b'\\0'.join(map(os.fsencode, sys.argv[1:])))"
+    for count, longest in [(1, 131_071), (5, 131_071), (300, 2000), (20_000, 10), (20, 3)]:
+        sizes = [longest] + [draw.randint(0, longest) for _ in range(count - 1)]
+        words = [bytes(draw.choices(range(1, 256), k=size)) for size in sizes]
+        willitfit(*ONE_SAMPLE, *python(record, *words), code=1)
+        assert Path("words").read_bytes().split(b"\0") == words, (count, longest)
 
 
 def test_the_time_limit_kills_even_a_process_that_ran_away():
