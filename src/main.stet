@@ -107,7 +107,7 @@ fn run_and_report_failure(given: Options) -> u8 {
 }
 
 fn main() -> u8 {
-  if Env.args() is [first, job] and first == meter.flag { return meter.serve(job) }
+  if meter.job_to_serve() is some(job) { return meter.serve(job) }
 
   given = cli.read<Options>("willitfit") catch e { return cli.report(e) }
 

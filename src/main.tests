@@ -51,7 +51,8 @@ fn pretend_run(job: Job) -> Measurement {
 
 fn pretend_meter(_program: Str) -> u8 {
   _ = tasks.sleep(100ms)
-  io.write_stdout(json.encode(pretend_run(json.decode<Job>(Env.args()[1])))) catch _ { return 2 }
+  job = meter.job_to_serve() else return 2
+  io.write_stdout(json.encode(pretend_run(job))) catch _ { return 2 }
   0
 }
 

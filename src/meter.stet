@@ -2,7 +2,7 @@
 //
 // Linux starts a child's peak memory at its parent's, and this program's index of a large corpus
 // would hide most scripts' peaks. So each run is started by a fresh, small copy of this program,
-// the *meter*, which is given a Job as an argument and prints a Measurement.
+// the *meter*, which is given a Job as its arguments and prints a Measurement.
 import exec
 import io
 import json { Json }
@@ -12,13 +12,29 @@ import unix
 import ./processes { Gauge }
 import ./runs { Ending }
 
-pub const flag = "--internal-meter"
+const flag = "--internal-meter"
 
 const poll_interval = 10ms
 const error_bytes_kept = 2000
 
 pub data Limits is Json { microseconds: Int, memory: Int }
-pub data Job is Json { command: List<Text>, limits: Limits }
+pub data Job { command: List<Text>, limits: Limits }
+
+// The command's words stay apart, since Linux limits any one argument to 128 KiB.
+fn Job.arguments(self) -> List<Text> {
+  start: List<Text> = [flag, json.encode(@limits)]
+  start + @command
+}
+
+// Returns none unless this program was started as a meter.
+pub fn job_to_serve() -> Job? {
+  arguments = Env.args().map(argument => "{argument}")
+  [first, encoded_limits, _, ..] = arguments else return none
+  if first != flag { return none }
+
+  limits = json.decode<Limits>(encoded_limits) catch _ { return none }
+  Job { command: arguments[2..], limits }
+}
 
 // `errors` is the end of the command's standard error.
 pub data Measurement is Json { ending: Ending, microseconds: Size, memory: Size, errors: Text = "" }
@@ -38,8 +54,8 @@ pub fn measure(command: [Text], input: Path?, limits: Limits) -> Measurement {
     group: :tree(0s),
   }
 
-  job = json.encode(Job { command, limits })
-  meter = exec.run(exec.any_program("/proc/self/exe", [flag, job]), options) catch e {
+  arguments = Job { command, limits }.arguments()
+  meter = exec.run(exec.any_program("/proc/self/exe", arguments), options) catch e {
     fail MeterFailed { reason: "{e}" }
   }
 
@@ -50,14 +66,8 @@ pub fn measure(command: [Text], input: Path?, limits: Limits) -> Measurement {
 }
 
 // The meter's main.
-pub fn serve(encoded_job: Str) -> u8 {
-  {
-    job = json.decode<Job>(encoded_job)
-    io.write_stdout(json.encode(run_job(job)))
-  } catch e {
-    return io.report(2, "{e}")
-  }
-
+pub fn serve(job: Job) -> u8 {
+  io.write_stdout(json.encode(run_job(job))) catch e { return io.report(2, "{e}") }
   0
 }
 
