@@ -14,7 +14,7 @@ fn pretend_run(job: Job) -> Measurement {
   microseconds = 50_000 + if job.command[0] == "pairs" { 10 * lines * lines } else { 1000 * lines }
   memory = (10 << 20) + lines * if job.command[0] == "hoard" { 2 << 20 } else { 1024 }
   if job.command[0] == "fragile" and lines > 200 {
-    errors = "Traceback:\n\u{1b}[31mKeyError\n"
+    errors = "Traceback:\n\tat parse\n\u{1b}[31mKeyError\n"
     return Measurement { ending: :failed("exited with code 1"), microseconds: 1000, memory, errors }
   }
 
@@ -231,6 +231,7 @@ test "a command that fails has its errors shown" with scenarios {
     expect result.stdout.contains("On 320 documents (6.9 KiB), the command exited with code 1.\n")
     expect result.stdout.ends_with("likely to fit: 319 documents (6.9 KiB).\n")
     expect result.stdout.contains("KeyError") and not result.stdout.contains("\u{1b}")
+    expect result.stdout.contains("\n  |     at parse\n")
   })
 }
 
