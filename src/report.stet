@@ -49,7 +49,7 @@ pub fn interruption(survey: Survey) -> Text {
   :failed(reason) = last.ending else return ""
   var text = "\nOn {sample_text(last.sample)}, the command {reason}.\n"
   for line in survey.errors.trim_end().lines().last_items(10) {
-    text += "  | {printf.replace_control_chars(line)}\n"
+    text += "  | {printf.replace_control_chars(line.replace("\t", "    "))}\n"
   }
 
   text
