@@ -202,7 +202,9 @@ pub fn Forecast.range(self, sample: Sample) -> Range {
   }
 
   // It's no wider than those curves make it, if one of them comes near the largest sample.
-  claim if @has_top() {
+  claim if any candidate in @candidates {
+    @standing(candidate) == :covered and @comes_near(candidate)
+  } {
     (any candidate in @candidates {
       @standing(candidate) == :covered and result.low == @range_of(candidate, sample).low
     })
