@@ -8,6 +8,18 @@
 - **What is "about equally well"?** Here: a curve's miss on the largest completed sample is within
   10 percentage points of the best curve's. A curve that an unfinished run has already outgrown
   doesn't fit, however well it did on that test.
+- **Should the forecast cover steep growth that's too small to measure?** Today a quadratic or cubic
+  term is dropped while it's within the noise, so that curve is in the forecast only in name.
+  README.md's all-pairs example, with `--largest 300 --deadline 10m`, takes 7 ms and is said to fit,
+  though it needs days. The alternative is no upper end in that case, which would also take the top
+  from most forecasts of memory that hardly grows.
+- **Should a failure cap the biggest sample at the last one that completed?** Today it only has to
+  be smaller than the one that failed. If 160 documents complete and 320 fail, 319 can be called
+  likely to fit, even if the script ran out of its own heap.
+- **Do files count as memory?** Today a mapped file does, though Linux could drop its pages, so a
+  script that maps a corpus larger than the machine's memory is told that it won't fit. A file
+  that's held in RAM but isn't mapped, as in /dev/shm or a memfd, doesn't count, even against the
+  limit. A cgroup would count the second, but not every user may make one.
 - **Must rule 7 survive a signal that can't be caught?** Those are SIGKILL, the signals of a crash
   (ABRT, SEGV, BUS, ILL, FPE, TRAP, SYS and STKFLT), and 32 and 33, which the C library reserves.
   Today the command is killed too, but its sample stays, in a folder named `willitfit-` and a
@@ -53,6 +65,7 @@
   completed sample. An unfinished run outgrows it by using more than that, and 10 ms or 0.5 MB.
 - The forecast has no upper end if each of the best curves has been outgrown by an unfinished run,
   or gives under half of what the largest completed sample used, even when it's fitted to that too.
+  That also allows 10 ms or 0.5 MB for noise.
 - Sizes are powers of 1,024, so `2G` is 2 GiB.
 - A signal that would end the program first stops the command and removes its sample, and a second
   Ctrl-C doesn't hurry that. A signal that was ignored when the program started stays ignored.

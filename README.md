@@ -62,9 +62,13 @@ Without it, the sample is the standard input. The command's output is discarded.
 | `--deadline TIME` | The time that the full run may take | no limit |
 | `--seed N` | Chooses the samples | 1 |
 
-It exits with 0 after a forecast, whatever that says. It exits with 1 if the command failed or fewer
-than four samples completed, and with 2 for a wrong option, or a corpus or sample that it can't read
-or write. Samples are copied to `$TMPDIR`, or else `/tmp`. If that's held in memory, name a disk.
+It exits with 0 after a forecast, whatever that says, or a run of the whole corpus. It exits with 1
+if the command failed or too few samples completed, and with 2 for a wrong option, or a corpus or
+sample that it can't read or write. Samples are copied to `$TMPDIR`, or else `/tmp`. If that's held
+in memory, name a disk.
+
+Only the command's own processes are measured and stopped. So the figures leave out the memory of a
+server that it hands work to, as `docker run` does, and files that it writes to /dev/shm.
 
 ## Reading the report
 
@@ -81,6 +85,9 @@ No forecast can see a cost that only begins beyond the samples, such as one huge
 corpus that no longer fits in the disk cache. If the range is too wide, raise the limits or
 `--largest`. If the cost leaps from one sample to the next, the range may have no upper end, and it
 helps to set `--smallest` beyond the leap.
+
+A range can also be far too low if the growth is steeper than cubic, or if its steep part is still
+lost in the noise, which is at least 10 ms or 0.5 MB. So let the largest sample run for seconds.
 
 ## What's proved, and what's tested
 
@@ -113,9 +120,9 @@ where a proof stops.
 - A range covers the estimate of every curve whose miss is within 10 points of the best, unless an
   unfinished run has ruled the curve out. That happens just when the run has used more than the
   curve predicts for its sample, by more than the room for error in NOTES.md.
-- A range has an upper end only if one of those curves, refitted, gives at least half of what the
-  largest completed sample used. It's then no wider than those curves, their room for error and the
-  allowance for unseen growth make it.
+- If one of those curves, refitted, gives at least half of what the largest completed sample used,
+  the range is no wider than those curves, their room for error and the allowance for unseen growth
+  make it. Otherwise it has no upper end.
 - *The fitting itself is only tested. So is how often a range holds the truth: at least 9 times in
   10, for six kinds of simulated growth with 3% noise, at 16 times the largest sample. That the
   room for error is never negative is checked on every call.*
@@ -128,12 +135,14 @@ where a proof stops.
   unless it or a smaller one was also seen not to.
 - The biggest sample is smaller than any on which the command failed, or reached the machine's
   memory or the deadline. It's judged to fit, and with one more document it wouldn't be.
-- *That no still larger sample would be judged to fit is only tested.*
+- *That no still larger sample would be judged to fit is only tested. So is the choice between "is
+  unlikely to fit" and "may or may not fit".*
 
 **The command is stopped at its limits.**
 - It's started as a tree of processes that end together, and the first reading that's over a limit
   is followed by a kill. It counts as completed only if it exits with 0 by itself.
-- *Taking the readings, how often that's done, and that every process then dies are only tested.*
+- *Taking the readings, handing them to that check, how often that's done, and that every process
+  then dies are only tested.*
 
 **The corpus is left alone, and samples are removed.**
 - The program writes files only for a sample, in a folder that it has just made. It removes only
