@@ -65,12 +65,11 @@ fn mirrors_parent(child: Status, statuses: Map<Int, Status>) -> Bool {
 
 fn process_ids() -> List<Int> { io.list_names("/proc").filter_map(name => name.to_int()) }
 
+// Returns no threads if the process has exited, or is hidden from this user.
 fn thread_ids(id: Int) -> List<Int> {
-  names = io.list_names("/proc/{id}/task") catch io.Error {
-    reason: :missing | :denied | :other,
-    ..,
-  } {
-    return []
+  names = io.list_names("/proc/{id}/task") catch e {
+    if e.reason is :missing | :denied | :other { return [] }
+    fail e
   }
 
   names.filter_map(name => name.to_int())

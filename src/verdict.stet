@@ -41,6 +41,14 @@ spec fn did_not_fit(run: Run, capacity: Capacity) -> Bool {
     or (capacity.seconds is some(deadline) and run.seconds >= deadline)
 }
 
+// Whether a completed run that contained the sample fitted, and no part of it was seen not to.
+spec fn was_only_seen_to_fit(sample: Sample, runs: [Run], capacity: Capacity) -> Bool {
+  containing = runs.filter(run => run.sample.documents >= sample.documents)
+  parts = runs.filter(run => run.sample.documents <= sample.documents)
+  containing.any(run => run.ending is :completed and not did_not_fit(run, capacity))
+    and not parts.any(run => did_not_fit(run, capacity))
+}
+
 // Whether the top of the range is under what's available, or a completed run that contained the
 // sample was.
 spec fn has_room(forecast: Forecast, sample: Sample, available: Amount) -> Bool {
@@ -72,16 +80,7 @@ pub fn Outlook.verdict(self, sample: Sample) -> Verdict {
     if run.sample.documents <= sample.documents and did_not_fit(run, @capacity) { result != :fits }
   }
 
-  claim if (any run in @runs {
-    run.ending is :completed
-      and run.sample.documents >= sample.documents
-      and not did_not_fit(run, @capacity)
-  })
-      and every run in @runs {
-        if did_not_fit(run, @capacity) { run.sample.documents > sample.documents }
-      } {
-    result == :fits
-  }
+  claim if was_only_seen_to_fit(sample, @runs, @capacity) { result == :fits }
 
   time = judge(@time, sample, @capacity.seconds)
   memory = judge(@memory, sample, @capacity.memory)
