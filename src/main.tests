@@ -28,6 +28,12 @@ fn pretend_run(job: Job) -> Measurement {
     return Measurement { ending: :completed, microseconds, memory: (550 + min(lines, 3750)) << 20 }
   }
 
+  // This keeps 16 bytes for each pair of documents, and takes 0.5 µs over it.
+  if job.command[0] == "grid" {
+    pairs = lines * lines
+    return Measurement { ending: :completed, microseconds: pairs / 2, memory: memory + 16 * pairs }
+  }
+
   // On 320 documents, this takes 3 GiB the first time, and hangs after that.
   if job.command[0] == "moody" and lines == 320 {
     if io.exists("/tmp/tried") {
@@ -184,6 +190,15 @@ test "a cost that leaps on the largest sample isn't forecast to stay there" with
       Biggest sample likely to fit: 2,500 documents (53.7 KiB).
 
       """)
+  })
+}
+
+// The whole corpus would take 50 s and 1.5 GiB, but 100 documents take just 5 ms and 10.3 MiB.
+test "samples that are too quick to show steep growth don't promise a fit" with scenarios {
+  capacity = each("--deadline 10s", "--machine-memory 1G")
+  with_tool(() => {
+    report = forecast_of("grid", "--largest 100 {capacity}").stdout
+    expect report.contains("The whole corpus may or may not fit")
   })
 }
 
