@@ -183,6 +183,22 @@ pub fn Forecast.estimate(self, candidate: Candidate, sample: Sample) -> Amount {
   max(candidate.fit.at(size_of(sample)), lower_bound(@runs, @resource, sample))
 }
 
+// Whether the largest completed sample took less than 0.1 s longer than the smallest, to the
+// microsecond.
+spec fn were_quick(runs: [Run]) -> Bool {
+  completed = runs.filter(run => run.ending is :completed)
+  completed.size >= 1 and completed[completed.size - 1].seconds - completed[0].seconds < 0.0999995
+}
+
+// 10 ms or 0.5 MB, times R - 1, where the sample has R times the text of the largest completed one.
+// From quick samples, it's R² - 1.
+spec fn Forecast.allowance(self, sample: Sample) -> F64 {
+  largest = @runs.filter(run => run.ending is :completed).last() else return 0.0
+  times = max(size_of(sample) / size_of(largest.sample), 1.0)
+  unit = if @resource is :time { 0.01 } else { 500_000.0 }
+  unit * if were_quick(@runs) { times * times - 1.0 } else { times - 1.0 }
+}
+
 pub fn Forecast.range(self, sample: Sample) -> Range {
   claim result.low <= result.high
 
@@ -200,6 +216,9 @@ pub fn Forecast.range(self, sample: Sample) -> Range {
         or any run in @runs { exceeds_prediction(run, candidate, @resource) }
     }
   }
+
+  // Whatever the curves say, a top leaves room for growth that the samples couldn't show.
+  claim result.high == F64.infinity() or result.high >= result.low + @allowance(sample)
 
   // It's no wider than those curves make it, if one of them comes near the largest sample.
   claim if any candidate in @candidates {

@@ -145,3 +145,28 @@ test "after a leap in cost, the top of the range still grows with the corpus" (
   top = Forecast.new(leaping, :time).range(sample_of(12_800 << reach)).high
   expect top >= 0.8 * min(truth, in_proportion)
 }
+
+type Tenths = Int where 0 <= it <= 45
+
+// What a script costs, in tenths of some unit. The parts that grow are for the largest sample.
+data Cost { fixed: u8, linear: Tenths, square: Tenths }
+
+fn Cost.at(self, documents: F64) -> F64 {
+  size = documents / 12_800.0
+  (F64(@fixed) + F64(@linear) * size + F64(@square) * size * size) / 10.0
+}
+
+// The units are 10 ms and 0.5 MB, so the time grows by 90 ms at most, and a square may be too small
+// to measure.
+test "from quick samples, the top holds any cost that grows no faster than the square" (
+  time: Cost,
+  memory: Cost,
+  resource: Resource,
+  reach: Doublings,
+) {
+  quick = ladder(n => 0.01 * time.at(n), n => 5e5 * memory.at(n))
+  documents = 12_800 << reach
+  truth =
+    run_of(documents, :completed, 0.01 * time.at(F64(documents)), 5e5 * memory.at(F64(documents)))
+  expect Forecast.new(quick, resource).range(truth.sample).high >= truth.used(resource)
+}
