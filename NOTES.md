@@ -8,11 +8,6 @@
 - **What is "about equally well"?** Here: a curve's miss on the largest completed sample is within
   10 percentage points of the best curve's. A curve that an unfinished run has already outgrown
   doesn't fit, however well it did on that test.
-- **Should the forecast cover steep growth that's too small to measure?** Today a quadratic or cubic
-  term is dropped while it's within the noise, so that curve is in the forecast only in name.
-  README.md's all-pairs example, with `--largest 300 --deadline 10m`, takes 7 ms and is said to fit,
-  though it needs days. The alternative is no upper end in that case, which would also take the top
-  from most forecasts of memory that hardly grows.
 - **Should a failure cap the biggest sample at the last one that completed?** Today it only has to
   be smaller than the one that failed. If 160 documents complete and 320 fail, 319 can be called
   likely to fit, even if the script ran out of its own heap.
@@ -34,6 +29,8 @@
 5. I'm never told that a sample fits when it, or a smaller one, has been seen not to.
 6. My script is stopped at its limits, with every process that it started.
 7. My corpus is never changed, and no sample is left on my disk.
+8. From quick samples, the top of a range always allows for unseen growth with the square of the
+   text.
 
 ## Other rules that a user would notice
 - In a folder, hidden files and folders aren't documents. Nor are links and special files, which the
@@ -59,8 +56,10 @@
 - A failed run ends the sampling, and counts as a lower bound too.
 - Curves are fitted to a sample's bytes, not its count of documents. A steeper than linear term is
   left out of a curve while it's too small to tell from noise.
-- The top of a range allows for 10 ms and 0.5 MB of unseen growth for each largest sample's worth
-  of text.
+- The samples are *quick* if the largest completed one took less than 0.1 s longer than the smallest.
+- The top of a range allows for 10 ms and 0.5 MB of unseen growth, times R − 1, where R is how many
+  times the largest completed sample's text it reaches. From quick samples, that's R² − 1, for both
+  time and memory. Text is counted as bytes, plus one for each document.
 - A curve's room for error is 5%, plus its miss and another 5% for each doubling beyond the largest
   completed sample. An unfinished run outgrows it by using more than that, and 10 ms or 0.5 MB.
 - The forecast has no upper end if each of the best curves has been outgrown by an unfinished run,

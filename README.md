@@ -86,8 +86,13 @@ corpus that no longer fits in the disk cache. If the range is too wide, raise th
 `--largest`. If the cost leaps from one sample to the next, the range may have no upper end, and it
 helps to set `--smallest` beyond the leap.
 
-A range can also be far too low if the growth is steeper than cubic, or if its steep part is still
-lost in the noise, which is at least 10 ms or 0.5 MB. So let the largest sample run for seconds.
+The samples are *quick* if the largest completed one took less than 0.1 s longer than the smallest.
+They can't tell which growth it is, so the tops of both ranges then allow for 10 ms and 0.5 MB that
+grow with the square of the text.
+
+Steep growth can still hide in the noise of a slower script, which is at least 10 ms or 0.5 MB, and
+then a range can be far too low. So it can if the growth is steeper than cubic, or if the samples are
+quick and it's steeper than the square. So let the largest sample run for seconds.
 
 ## What's proved, and what's tested
 
@@ -126,6 +131,12 @@ where a proof stops.
 - *The fitting itself is only tested. So is how often a range holds the truth: at least 9 times in
   10, for six kinds of simulated growth with 3% noise, at 16 times the largest sample. That the
   room for error is never negative is checked on every call.*
+
+**Quick samples leave room for steep growth.**
+- From quick samples, a range has no upper end, or its top is above its low end by at least 10 ms or
+  0.5 MB times R² − 1, for a sample with R times the text of the largest completed one. From other
+  samples, it's R − 1.
+- *That the top then holds a cost that grows with the square is only tested, without noise.*
 
 **Nothing that was seen not to fit is said to fit.**
 - A sample is said to fit if the tops of its ranges do, and the command hasn't failed on it or a

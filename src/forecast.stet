@@ -1,6 +1,6 @@
 // Tests each curve on the largest completed sample, and forecasts from those that do well.
 import ./curves { Amount, Curve, Fit, Point }
-import ./runs { Resource, Run, completed_points, lower_bound, size_of }
+import ./runs { Resource, Run, are_quick, completed_points, lower_bound, size_of }
 import ./samples { Sample }
 
 // Three samples to settle a curve's three coefficients, and one to test it on.
@@ -220,7 +220,7 @@ pub fn Forecast.range(self, sample: Sample) -> Range {
   // Whatever the curves say, a top leaves room for growth that the samples couldn't show.
   claim result.high == F64.infinity() or result.high >= result.low + @allowance(sample)
 
-  // It's no wider than those curves make it, if one of them comes near the largest sample.
+  // It's no wider than that and those curves make it, if one of them comes near the largest sample.
   claim if any candidate in @candidates {
     @standing(candidate) == :covered and @comes_near(candidate)
   } {
@@ -228,7 +228,8 @@ pub fn Forecast.range(self, sample: Sample) -> Range {
       @standing(candidate) == :covered and result.low == @range_of(candidate, sample).low
     })
       and (any candidate in @candidates {
-        @standing(candidate) == :covered and result.high == @range_of(candidate, sample).high
+        @standing(candidate) == :covered
+          and result.high == @range_of(candidate, sample).high + @allowance(sample)
       })
   }
 
@@ -242,6 +243,44 @@ pub fn Forecast.range(self, sample: Sample) -> Range {
     @fits_well(candidate) and not @has_outgrown(candidate) and @comes_near(candidate)
   }
 
+  if @hull(sample) is some(hull) and @has_top() {
+    unseen = @unseen_growth(sample)
+    proof adding_keeps_order(hull.low, hull.high, unseen)
+    prove any candidate in @candidates {
+      @standing(candidate) == :covered
+        and hull.high + unseen == @range_of(candidate, sample).high + unseen
+    }
+
+    prove identical(unseen, @allowance(sample))
+    prove hull.high + unseen == hull.high + @allowance(sample)
+    prove hull.high + unseen >= hull.low + @allowance(sample)
+    return Range { ..hull, high: hull.high + unseen }
+  }
+
+  Range { low: lower_bound(@runs, @resource, sample), high: F64.infinity() }
+}
+
+// The narrowest range that holds that of each covered curve, or none if there's no such curve.
+fn Forecast.hull(self, sample: Sample) -> Range? {
+  claim if result is some(hull) {
+    lower_bound(@runs, @resource, sample) <= hull.low <= hull.high
+  }
+
+  claim every candidate in @candidates {
+    if @standing(candidate) == :covered {
+      result is some(hull) and hull.low <= @estimate(candidate, sample) <= hull.high
+    }
+  }
+
+  claim if result is some(hull) {
+    (any candidate in @candidates {
+      @standing(candidate) == :covered and hull.low == @range_of(candidate, sample).low
+    })
+      and (any candidate in @candidates {
+        @standing(candidate) == :covered and hull.high == @range_of(candidate, sample).high
+      })
+  }
+
   var hull: Range? = none
   for candidate in @candidates {
     if @standing(candidate) is not :covered { continue }
@@ -250,8 +289,7 @@ pub fn Forecast.range(self, sample: Sample) -> Range {
     hull = Range { low: min(wider.low, own.low), high: max(wider.high, own.high) }
   }
 
-  if hull is some(range) and @has_top() { return range }
-  Range { low: lower_bound(@runs, @resource, sample), high: F64.infinity() }
+  hull
 }
 
 // One curve's estimate, with room for error on both sides.
@@ -259,20 +297,33 @@ fn Forecast.range_of(self, candidate: Candidate, sample: Sample) -> Range {
   claim lower_bound(@runs, @resource, sample) <= result.low
   claim result.low <= @estimate(candidate, sample) <= result.high
   claim result.low >= @estimate(candidate, sample) / allowed_error(candidate, sample)
-  claim result.high
-    == @estimate(candidate, sample) * allowed_error(candidate, sample)
-      + @resource.resolution * (candidate.reach(sample) - 1.0)
+  claim result.high == @estimate(candidate, sample) * allowed_error(candidate, sample)
 
-  // Growth that was too slight to measure in the samples still adds up over a large corpus.
-  unseen = @resource.resolution * (candidate.reach(sample) - 1.0)
   least = lower_bound(@runs, @resource, sample)
-  widen(@estimate(candidate, sample), candidate.leeway(sample), least, unseen)
+  widen(@estimate(candidate, sample), candidate.leeway(sample), least)
 }
 
-fn widen(estimate: Amount, leeway: Leeway, least: Amount, unseen: Amount) -> Range {
+fn widen(estimate: Amount, leeway: Leeway, least: Amount) -> Range {
   require least <= estimate
 
   claim least <= result.low <= estimate <= result.high
 
-  Range { low: max(estimate / leeway, least), high: estimate * leeway + unseen }
+  Range { low: max(estimate / leeway, least), high: estimate * leeway }
+}
+
+// Growth that was too slight to measure in the samples still adds up over a large corpus. Quick
+// samples can't tell which growth it is, so it may be quadratic.
+fn Forecast.unseen_growth(self, sample: Sample) -> Amount {
+  claim identical(result, @allowance(sample))
+
+  largest = @runs.last_where(run => run.ending is :completed) else panic("curves need runs")
+  reach = max(size_of(sample) / size_of(largest.sample), 1.0)
+  growth = if are_quick(@runs) { reach * reach } else { reach }
+  @resource.resolution * (growth - 1.0)
+}
+
+proof fn adding_keeps_order(low: F64, high: F64, added: F64) {
+  require 0.0 <= low <= high, added >= 0.0
+
+  claim low + added <= high + added
 }

@@ -31,13 +31,40 @@ test "the largest sample has no say in its own prediction" {
 
 // A wobble of 0.4 MB could be linear growth, which would come to 60 MB. As a cubic it'd be 1.5 TB.
 test "memory that only wobbles isn't forecast to explode" {
-  range = Forecast.new(ladder(_ => 1.0, n => 1e7 + 2e5 * n.sin()), :memory).range(whole)
+  range = Forecast.new(ladder(n => n / 1000.0, n => 1e7 + 2e5 * n.sin()), :memory).range(whole)
   expect 1e7 < range.low and range.high < 1.7e8
+
+  // Quick samples add 12.1 GB for an unseen square, and no more.
+  quick = Forecast.new(ladder(_ => 1.0, n => 1e7 + 2e5 * n.sin()), :memory).range(whole)
+  expect quick.low == range.low and quick.high < 1.23e10
 }
 
 // At 30 bytes a document, the largest sample adds 0.4 MB and the whole corpus 60 MB.
 test "the range allows for growth that was too slight to measure" {
-  expect Forecast.new(ladder(_ => 1.0, _ => 3e6), :memory).range(whole).high > 6.3e7
+  expect Forecast.new(ladder(n => n / 1000.0, _ => 3e6), :memory).range(whole).high > 6.3e7
+}
+
+// The range of a steady 3 MB at 16 times the largest sample, given the times in microseconds.
+fn steady_memory(smallest: Int, others: Int) -> Range {
+  all_runs = ladder(n => F64(if n == 100.0 { smallest } else { others }) / 1e6, _ => 3e6)
+  Forecast.new(all_runs, :memory).range(sample_of(204_800))
+}
+
+// The top allows for 0.5 MB 255 times if the samples are quick, and otherwise 15 times.
+test "samples are quick until they differ by 0.1 s, which changes only the top" (start: u32) {
+  quick = steady_memory(start, Int(start) + 99_999)
+  slower = steady_memory(start, Int(start) + 100_000)
+  expect quick.low == slower.low and (quick.high - slower.high).is_near(240.0 * 5e5, 1.0)
+}
+
+test "only the smallest and the largest completed sample say whether samples are quick" {
+  all_runs = each(
+    ladder(n => if n == 800.0 { 9.0 } else { 1.0 }, _ => 3e6),
+    ladder(n => if n == 100.0 { 9.0 } else { 1.0 }, _ => 3e6),
+    ladder(_ => 1.0, _ => 3e6) + [run_of(25_600, :stopped(:time), 60.0, 3e6)],
+  )
+
+  expect Forecast.new(all_runs, :memory).range(sample_of(204_800)).high > 255.0 * 5e5
 }
 
 test "a stopped run changes no curve" (seconds: u16, limit: Resource) {

@@ -45,6 +45,19 @@ pub fn completed_points(runs: [Run], resource: Resource) -> List<Point> {
   completed.map(run => Point { size: size_of(run.sample), cost: run.used(resource) })
 }
 
+// Samples are quick if their times differ by less than 0.1 s. Times are whole microseconds, and
+// half of one is taken off so that 0.15 - 0.05, which rounds down, isn't less.
+const quick_spread = 0.0999995
+
+// Whether the largest completed sample took so little longer than the smallest that steep growth
+// wouldn't show.
+pub fn are_quick(runs: [Run]) -> Bool {
+  completed = runs.filter(run => run.ending is :completed)
+  smallest = completed.first() else return false
+  largest = completed[completed.size - 1]
+  largest.seconds - smallest.seconds < quick_spread
+}
+
 // The least that a sample can need, since it contains every smaller one. This is all that an
 // unfinished run has to say.
 pub fn lower_bound(runs: [Run], resource: Resource, sample: Sample) -> Amount {
