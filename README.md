@@ -88,7 +88,8 @@ helps to set `--smallest` beyond the leap.
 
 The samples are *quick* if the largest completed one took less than 0.1 s longer than the smallest.
 They can't tell which growth it is, so the tops of both ranges then allow for 10 ms and 0.5 MB that
-grow with the square of the text.
+grow with the square of the text. The report says so if the whole corpus has over 10 times the text
+of that largest sample.
 
 Steep growth can still hide in the noise of a slower script, which is at least 10 ms or 0.5 MB, and
 then a range can be far too low. So it can if the growth is steeper than cubic, or if the samples are

@@ -202,6 +202,41 @@ test "samples that are too quick to show steep growth don't promise a fit" with 
   })
 }
 
+// 10 s would be enough for 4,472 documents.
+test "the report says why quick samples have wide ranges" with scenarios {
+  with_tool(() => {
+    expect forecast_of("grid", "--largest 100 --deadline 10s").stdout.ends_with("""
+      Forecast for the whole corpus, 100 times that sample:
+        time    10 ms to 1.7 min
+        memory  10.3 MiB to 4.7 GiB
+      The samples ran too quickly to show steep growth, so the ranges allow for it. Larger samples would narrow them.
+
+      The whole corpus may or may not fit in 8.0 GiB of memory and 10.0 s.
+      Biggest sample likely to fit: 3,096 documents (66.5 KiB).
+
+      """)
+  })
+}
+
+// `tally` takes 1 ms for each document.
+test "that's said only of a forecast from quick samples, at over 10 times their text"
+    with scenarios {
+  (documents, flags, is_said) = each(
+    (1001, "--largest 100", true),
+    (1000, "--largest 100", false),
+    (10_000, "--smallest 10 --largest 109", true),
+    (10_000, "--smallest 10 --largest 110", false),
+    (10_000, "--smallest 10 --largest 40", false),  // Three samples give no forecast.
+    (50, "--largest 50", false),
+  )
+
+  with_tool(() => {
+    write_file("news.txt", "a short piece of news\n".repeat(documents))
+    report = forecast_of("tally", flags).stdout
+    expect report.contains("Biggest sample") and report.contains("ran too quickly") == is_said
+  })
+}
+
 test "too few completed samples give lower bounds, and no forecast" with scenarios {
   with_tool(() => {
     result = forecast_of("pairs", "--time-limit 100ms")

@@ -78,11 +78,18 @@ fn needs(outlook: Outlook, whole: Sample) -> Text {
   }
 
   largest = outlook.runs.last_where(run => run.ending is :completed) else panic("curves need runs")
-  reach = number_text(runs.size_of(whole) / runs.size_of(largest.sample))
+  reach = runs.size_of(whole) / runs.size_of(largest.sample)
+  title = "Forecast for the whole corpus, {number_text(reach)} times that sample:"
+  remark = if runs.are_quick(outlook.runs) and reach > 10.0 { quick_remark } else { "" }
   curve_table(outlook.time, largest, whole)
     + curve_table(outlook.memory, largest, whole)
-    + summary("Forecast for the whole corpus, {reach} times that sample:", time, memory)
+    + summary(title, time, memory)
+    + remark
 }
+
+const quick_remark =
+  "The samples ran too quickly to show steep growth, so the ranges allow for it. "
+    + "Larger samples would narrow them.\n"
 
 fn summary(title: Str, time: Str, memory: Str) -> Text {
   "\n{title}\n  time    {time}\n  memory  {memory}\n"
