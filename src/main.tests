@@ -279,9 +279,19 @@ test "a command that fails has its errors shown" with scenarios {
     result = forecast_of("fragile")
     expect result.exit_code == 1
     expect result.stdout.contains("On 320 documents (6.9 KiB), the command exited with code 1.\n")
-    expect result.stdout.ends_with("likely to fit: 319 documents (6.9 KiB).\n")
     expect result.stdout.contains("KeyError") and not result.stdout.contains("\u{1b}")
     expect result.stdout.contains("\n  |     at parse\n")
+  })
+}
+
+// The command fails from 201 documents on, so it completes on 160 and fails on 320.
+test "after a failure, the biggest sample is the largest that completed" with scenarios {
+  with_tool(() => {
+    expect forecast_of("fragile").stdout.ends_with("""
+      The whole corpus may or may not fit in 8.0 GiB of memory.
+      Biggest sample likely to fit: 160 documents (3.4 KiB).
+
+      """)
   })
 }
 
