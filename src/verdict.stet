@@ -59,12 +59,22 @@ spec fn has_room(forecast: Forecast, sample: Sample, available: Amount) -> Bool 
   }
 }
 
+// Whether the command has never failed, or has completed on a sample at least as big as this one.
+spec fn is_clear_of_failure(sample: Sample, runs: [Run]) -> Bool {
+  (every run in runs { run.ending is not :failed(_) }) or any run in runs {
+    run.ending is :completed and run.sample.documents >= sample.documents
+  }
+}
+
 pub fn Outlook.verdict(self, sample: Sample) -> Verdict {
   // A sample is said to fit only on evidence.
   claim if result == :fits {
     has_room(@memory, sample, @capacity.memory)
       and (if @capacity.seconds is some(deadline) { has_room(@time, sample, deadline) })
   }
+
+  // No curve can say where a failure begins.
+  claim if result == :fits { is_clear_of_failure(sample, @runs) }
 
   // And it is, if the tops of its ranges fit and the command hasn't failed on a part of it.
   claim if @memory.range(sample).high < @capacity.memory

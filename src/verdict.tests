@@ -1,5 +1,5 @@
 import ./made_up { ladder, run_of }
-import ./runs { Ending }
+import ./runs { Ending, Resource }
 
 fn corpus_of(documents: Int) -> Draw { Draw.new(List.filled(documents, Size(99)), 1) }
 
@@ -33,6 +33,24 @@ test "without a curve, the biggest sample is the biggest that was seen to fit" {
 test "nothing that contains a failed sample is said to fit" {
   failure = run_of(25_600, :failed("exited with code 1"), 1.0, 1e6)
   expect answer(linear_runs() + [failure], 2e9) is (:unsure, some(n)) and n < 25_600
+}
+
+type Breaking = Int where 1 <= it <= 12_800
+
+test "wherever a script starts to fail, what's said to fit is just what completed" (
+  fails_from: Breaking,
+  has_deadline: Bool,
+) {
+  completed = linear_runs().filter(run => run.sample.documents < fails_from)
+  failure = run_of(100 << completed.size, :failed("exited with code 1"), 0.0, 0.0)
+  deadline: Amount? = if has_deadline { 200.0 } else { none }
+  expect answer(completed + [failure], 2e9, deadline)
+    == (:unsure, completed.last()?.sample.documents)
+}
+
+test "a run that a limit stopped isn't a failure" (limit: Resource) {
+  expect answer(linear_runs() + [run_of(25_600, :stopped(limit), 13.0, 1e6)], 2e9)
+    == (:fits, 100_000)
 }
 
 test "the search agrees with trying every size" (
