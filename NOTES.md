@@ -8,9 +8,6 @@
 - **What is "about equally well"?** Here: a curve's miss on the largest completed sample is within
   10 percentage points of the best curve's. A curve that an unfinished run has already outgrown
   doesn't fit, however well it did on that test.
-- **Should a failure cap the biggest sample at the last one that completed?** Today it only has to
-  be smaller than the one that failed. If 160 documents complete and 320 fail, 319 can be called
-  likely to fit, even if the script ran out of its own heap.
 - **Do files count as memory?** Today a mapped file does, though Linux could drop its pages, so a
   script that maps a corpus larger than the machine's memory is told that it won't fit. A file
   that's held in RAM but isn't mapped, as in /dev/shm or a memfd, doesn't count, even against the
@@ -31,6 +28,8 @@
 7. My corpus is never changed, and no sample is left on my disk.
 8. From quick samples, the top of a range always allows for unseen growth with the square of the
    text.
+9. After a failure, I'm told that a sample fits only if one at least as big has completed. A run
+   that a limit stopped isn't a failure.
 
 ## Other rules that a user would notice
 - In a folder, hidden files and folders aren't documents. Nor are links and special files, which the

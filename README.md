@@ -76,7 +76,9 @@ Samples double until a run is stopped or fails. Seven curves are fitted to all t
 but the largest. *Predicted* is what each then expects for the largest, and *miss* is how wrong it
 was. Every curve within 10 points of the best miss is refitted with the largest sample, and goes
 into the forecast. The range covers them all, and widens the further it has to reach. A sample is
-*likely to fit* if the top of its range does, or if one at least as big was seen to.
+*likely to fit* if the top of its range does, or if one at least as big was seen to. Once the command
+has failed, no sample larger than the largest completed one is. A run that a limit stopped isn't a
+failure.
 
 A row with `>` is only a lower bound. It can raise the forecast or rule a curve out, but no curve is
 fitted to it.
@@ -140,9 +142,11 @@ where a proof stops.
 - *That the top then holds a cost that grows with the square is only tested, without noise.*
 
 **Nothing that was seen not to fit is said to fit.**
-- A sample is said to fit if the tops of its ranges do, and the command hasn't failed on it or a
-  smaller one. Otherwise that's only said if, for each top that's too high, a completed run on a
-  sample at least as big stayed under the machine's memory or the deadline.
+- Once the command has failed, a sample is said to fit only if one at least as big has completed,
+  and the failure was on a larger one.
+- Apart from that, a sample is said to fit if the tops of its ranges do. Otherwise that's only said
+  if, for each top that's too high, a completed run on a sample at least as big stayed under the
+  machine's memory or the deadline.
 - Whatever the curves say, a sample is said to fit if a completed run on one at least as big did,
   unless it or a smaller one was also seen not to.
 - The biggest sample is smaller than any on which the command failed, or reached the machine's

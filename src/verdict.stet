@@ -76,9 +76,10 @@ pub fn Outlook.verdict(self, sample: Sample) -> Verdict {
   // No curve can say where a failure begins.
   claim if result == :fits { is_clear_of_failure(sample, @runs) }
 
-  // And it is, if the tops of its ranges fit and the command hasn't failed on a part of it.
+  // It is said to fit if the tops of its ranges do, and no failure stands in the way.
   claim if @memory.range(sample).high < @capacity.memory
       and (if @capacity.seconds is some(deadline) { @time.range(sample).high < deadline })
+      and is_clear_of_failure(sample, @runs)
       and every run in @runs {
         if run.ending is :failed(_) { run.sample.documents > sample.documents }
       } {
@@ -94,10 +95,18 @@ pub fn Outlook.verdict(self, sample: Sample) -> Verdict {
 
   time = judge(@time, sample, @capacity.seconds)
   memory = judge(@memory, sample, @capacity.memory)
-  has_failed =
-    @runs.any(run => run.ending is :failed(_) and run.sample.documents <= sample.documents)
   if time is :too_big or memory is :too_big { return :too_big }
-  if time is :fits and memory is :fits and not has_failed { :fits } else { :unsure }
+  if time is :fits and memory is :fits and not @may_fail_on(sample) { :fits } else { :unsure }
+}
+
+// A failure may begin at any size beyond the largest sample that completed.
+fn Outlook.may_fail_on(self, sample: Sample) -> Bool {
+  has_completed =
+    @runs.any(run => run.ending is :completed and run.sample.documents >= sample.documents)
+  @runs.any(
+    run => run.ending is :failed(_)
+      and (run.sample.documents <= sample.documents or not has_completed)
+  )
 }
 
 fn judge(forecast: Forecast, sample: Sample, capacity: Amount?) -> Verdict {
