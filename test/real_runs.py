@@ -20,6 +20,12 @@ resource.setrlimit(resource.RLIMIT_CORE, (0, 0))  # SIGQUIT would dump core.
 LINES = [f"document {n} {'word ' * (n % 7)}\n" for n in range(2000)]
 Path("news.txt").write_text("".join(LINES))
 ONE_SAMPLE = ["--smallest", "5", "--largest", "5", "news.txt"]
+Path("n.txt").write_text("".join(f"{n}\n" for n in range(1, 20_001)))
+NUMBERS = ["--machine-memory", "1G", "n.txt"]
+QUICK_REMARK = (
+    "The samples ran too quickly to show steep growth, so the ranges allow for it. "
+    "Larger samples would narrow them.\n"
+)
 
 
 def python(code, *arguments):
@@ -43,6 +49,10 @@ def willitfit(*arguments, code):
 
 def mebibytes_needed(report):
     return float(re.search(r"memory  at least ([\d.]+) MiB", report)[1])
+
+
+def biggest_sample(report):
+    return int(re.search(r"likely to fit: ([\d,]+)", report)[1].replace(",", ""))
 
 
 def assert_gone(pid_file):
@@ -254,8 +264,49 @@ def test_memory_is_forecast_for_two_million_documents():
     low, high = re.search(r"memory  ([\d.]+) GiB to ([\d.]+) GiB", report).groups()
     assert 3 < float(low) < 7.6 < float(high) < 25, report
     assert "is unlikely to fit in 1.0 GiB" in report, report
-    biggest = int(re.search(r"likely to fit: ([\d,]+)", report)[1].replace(",", ""))
-    assert 130_000 < biggest < 259_000, report
+    assert 130_000 < biggest_sample(report) < 259_000, report
+
+
+# The whole corpus takes about a minute.
+def test_quick_samples_do_not_promise_that_all_pairs_are_compared_in_time():
+    pairs = "{ n[NR] = $1 } END { for (a in n) for (b in n) s += n[a] < n[b] }"
+    report = willitfit("--largest", "100", "--deadline", "10s", *NUMBERS, "awk", pairs, code=0)
+    assert float(re.search(r"time .* to ([\d.]+) min\n", report)[1]) > 6, report
+    assert QUICK_REMARK in report and "may or may not fit" in report, report
+    assert 100 <= biggest_sample(report) <= 3300, report
+
+
+# The whole corpus needs 1.5 GiB.
+def test_quick_samples_do_not_promise_that_a_table_of_all_pairs_fits():
+    table = '$n++ while <STDIN>; $t = "x" x (4 * $n * $n)'
+    report = willitfit("--largest", "100", *NUMBERS, "perl", "-e", table, code=0)
+    assert float(re.search(r"memory .* to ([\d.]+) GiB\n", report)[1]) > 18, report
+    assert QUICK_REMARK in report and "may or may not fit" in report, report
+    assert 100 <= biggest_sample(report) <= 4800, report
+
+
+def test_quick_samples_that_reach_a_quarter_of_the_corpus_can_promise_a_fit():
+    report = willitfit("--deadline", "10s", *NUMBERS, "wc", code=0)
+    assert QUICK_REMARK not in report and biggest_sample(report) == 20_000, report
+
+
+def test_small_samples_that_are_not_quick_can_promise_a_fit():
+    slow = "$n++ while <STDIN>; select undef, undef, undef, $n / 300"
+    report = willitfit("--largest", "100", *NUMBERS, "perl", "-e", slow, code=0)
+    assert QUICK_REMARK not in report and biggest_sample(report) == 20_000, report
+
+
+def test_after_a_failure_only_what_completed_is_likely_to_fit():
+    for most, completed in [(200, 160), (30, 20)]:
+        report = willitfit(*NUMBERS, "awk", f"NR > {most} {{ exit 3 }}", code=1)
+        assert f"Biggest sample likely to fit: {completed} documents" in report, report
+
+
+def test_a_run_that_the_time_limit_stopped_is_not_a_failure():
+    stall = 'END { if (NR > 200) system("sleep 5") }'
+    report = willitfit("--time-limit", "1s", *NUMBERS, "awk", stall, code=0)
+    assert re.search(r" 320 .* stopped by the time limit", report), report
+    assert biggest_sample(report) > 320, report
 
 
 for name, test in list(globals().items()):
