@@ -1,21 +1,7 @@
 # Notes
 
 ## Open questions about the spec
-- **What is a document?** The spec doesn't say. In a folder it's a file. In a single file it's a
-  line, a paragraph, or the lines from one marker to the next, as the user chooses.
-- **What does "fit the machine" mean?** Here: the top of the memory forecast is under the memory
-  that's available when the program starts. Time counts only if the user gives a deadline.
-- **What is "about equally well"?** Here: a curve's miss on the largest completed sample is within
-  10 percentage points of the best curve's. A curve that an unfinished run has already outgrown
-  doesn't fit, however well it did on that test.
-- **Do files count as memory?** Today a mapped file does, though Linux could drop its pages, so a
-  script that maps a corpus larger than the machine's memory is told that it won't fit. A file
-  that's held in RAM but isn't mapped, as in /dev/shm or a memfd, doesn't count, even against the
-  limit. A cgroup would count the second, but not every user may make one.
-- **Must rule 7 survive a signal that can't be caught?** Those are SIGKILL, the signals of a crash
-  (ABRT, SEGV, BUS, ILL, FPE, TRAP, SYS and STKFLT), and 32 and 33, which the C library reserves.
-  Today the command is killed too, but its sample stays, in a folder named `willitfit-` and a
-  number. Removing it would take a second process that outlives the program.
+None.
 
 ## Rules that must always hold
 1. Each sample contains every document from the smaller samples, and none twice.
@@ -25,13 +11,21 @@
 4. When several curves fit about equally well, the forecast covers all of them.
 5. I'm never told that a sample fits when it, or a smaller one, has been seen not to.
 6. My script is stopped at its limits, with every process that it started.
-7. My corpus is never changed, and no sample is left on my disk.
+7. My corpus is never changed, and no sample is left on my disk. A signal that can't be caught
+   may leave the sample behind.
 8. From quick samples, the top of a range always allows for unseen growth with the square of the
    text.
 9. After a failure, I'm told that a sample fits only if one at least as big has completed. A run
    that a limit stopped isn't a failure.
 
 ## Other rules that a user would notice
+- In a folder, a document is a file. In a single file it's a line, a paragraph, or the lines from
+  one marker to the next, as the user chooses.
+- A sample fits the machine if the top of its memory forecast is under the memory that's available
+  when the program starts. Time counts only if the user gives a deadline.
+- A curve fits about as well as the best if its miss on the largest completed sample is within 10
+  percentage points of the best curve's. A curve that an unfinished run has already outgrown doesn't
+  fit, however well it did on that test.
 - In a folder, hidden files and folders aren't documents. Nor are links and special files, which the
   report counts. A sample keeps the subfolders and names of its files.
 - In a file, blank lines belong to the document before them. Text before the first `--starts-with`
@@ -50,12 +44,15 @@
 - Time is elapsed time. Memory is what the command's processes together hold in RAM or swap, with
   shared pages counted once, and is never measured as less than about 2 MB in a completed run. A
   process that hides its pages, as a set-user-ID one does, has its shared ones counted in full.
+- A mapped file counts as memory, though Linux could drop its pages. A file that's held in RAM but
+  isn't mapped, as in /dev/shm or a memfd, doesn't count, even against the limit.
 - Limits are checked every 10 ms, or less often for several huge processes, so a run can overshoot.
 - When the command exits, whatever it left in the background is killed.
 - A failed run ends the sampling, and counts as a lower bound too.
 - Curves are fitted to a sample's bytes, not its count of documents. A steeper than linear term is
   left out of a curve while it's too small to tell from noise.
-- The samples are *quick* if the largest completed one took less than 0.1 s longer than the smallest.
+- The samples are *quick* if the largest completed one took less than 0.1 s longer than the
+  smallest.
 - The top of a range allows for 10 ms and 0.5 MB of unseen growth, times R − 1, where R is how many
   times the largest completed sample's text it reaches. From quick samples, that's R² − 1, for both
   time and memory. Text is counted as bytes, plus one for each document.
@@ -67,5 +64,8 @@
 - Sizes are powers of 1,024, so `2G` is 2 GiB.
 - A signal that would end the program first stops the command and removes its sample, and a second
   Ctrl-C doesn't hurry that. A signal that was ignored when the program started stays ignored.
+- The signals that can't be caught are SIGKILL, those of a crash (ABRT, SEGV, BUS, ILL, FPE, TRAP,
+  SYS and STKFLT), and 32 and 33, which the C library reserves. They kill the command too, but its
+  sample stays, in a folder named `willitfit-` and a number. No second process is kept to remove it.
 - A sample is removed with whatever the command put beside it, even if that's read-only. One that
   can't be removed is named on standard error, and the program carries on.

@@ -68,7 +68,8 @@ sample that it can't read or write. Samples are copied to `$TMPDIR`, or else `/t
 in memory, name a disk.
 
 Only the command's own processes are measured and stopped. So the figures leave out the memory of a
-server that it hands work to, as `docker run` does, and files that it writes to /dev/shm.
+server that it hands work to, as `docker run` does. A mapped file counts as memory, as far as its
+pages have been loaded. An unmapped one that's held in RAM, as in /dev/shm or a memfd, doesn't.
 
 ## Reading the report
 
@@ -76,9 +77,9 @@ Samples double until a run is stopped or fails. Seven curves are fitted to all t
 but the largest. *Predicted* is what each then expects for the largest, and *miss* is how wrong it
 was. Every curve within 10 points of the best miss is refitted with the largest sample, and goes
 into the forecast. The range covers them all, and widens the further it has to reach. A sample is
-*likely to fit* if the top of its range does, or if one at least as big was seen to. Once the command
-has failed, no sample larger than the largest completed one is. A run that a limit stopped isn't a
-failure.
+*likely to fit* if the top of its range does, or if one at least as big was seen to. Once the
+command has failed, no sample larger than the largest completed one is. A run that a limit stopped
+isn't a failure.
 
 A row with `>` is only a lower bound. It can raise the forecast or rule a curve out, but no curve is
 fitted to it.
@@ -94,8 +95,9 @@ grow with the square of the text. The report says so if the whole corpus has ove
 of that largest sample.
 
 Steep growth can still hide in the noise of a slower script, which is at least 10 ms or 0.5 MB, and
-then a range can be far too low. So it can if the growth is steeper than cubic, or if the samples are
-quick and it's steeper than the square. So let the largest sample run for seconds.
+then a range can be far too low. The same goes for growth that's steeper than cubic, and in quick
+samples, for growth that's steeper than the square or hides in more noise than they allow for. So
+let the largest sample run for seconds.
 
 ## What's proved, and what's tested
 
@@ -139,11 +141,12 @@ where a proof stops.
 - From quick samples, a range has no upper end, or its top is above its low end by at least 10 ms or
   0.5 MB times R² − 1, for a sample with R times the text of the largest completed one. From other
   samples, it's R − 1.
-- *That the top then holds a cost that grows with the square is only tested, without noise.*
+- *That the top then holds a cost that grows with the square is only tested, without noise. So is
+  turning a sample's bytes and documents into its amount of text.*
 
 **Nothing that was seen not to fit is said to fit.**
 - Once the command has failed, a sample is said to fit only if one at least as big has completed,
-  and the failure was on a larger one.
+  and it's smaller than the one that failed.
 - Apart from that, a sample is said to fit if the tops of its ranges do. Otherwise that's only said
   if, for each top that's too high, a completed run on a sample at least as big stayed under the
   machine's memory or the deadline.
@@ -165,8 +168,8 @@ where a proof stops.
   such folders, and changes permissions only in them. Whether a run returns or fails, it then tries
   to remove that folder.
 - *That the removal succeeds, and that a signal leads to it, are only tested. The tests send every
-  signal that can be caught and would end the program. NOTES.md lists those that can't be caught.
-  Nothing limits what the command itself writes.*
+  signal that can be caught and would end the program. NOTES.md lists those that can't be caught,
+  which may leave a sample behind. Nothing limits what the command itself writes.*
 
 The command line, the wording and rounding of the report, and passing a job and its measurement
 between the program's two processes are only tested. test/real_runs.py tries limits and signals on
