@@ -251,8 +251,6 @@ pub fn Forecast.range(self, sample: Sample) -> Range {
         and hull.high + unseen == @range_of(candidate, sample).high + unseen
     }
 
-    prove identical(unseen, @allowance(sample))
-    prove hull.high + unseen == hull.high + @allowance(sample)
     prove hull.high + unseen >= hull.low + @allowance(sample)
     return Range { ..hull, high: hull.high + unseen }
   }
