@@ -1,7 +1,11 @@
 # Notes
 
 ## Open questions about the spec
-None.
+- **Should quick samples allow for a larger unseen square?** A square of up to 40 ms or 2 MB in the
+  largest sample is still within the noise of the smaller ones. So the quadratic curve can fail its
+  test and be left out, while the top allows for only 10 ms or 0.5 MB. On made-up costs with a
+  linear part and such a square, the top was as low as 27% of the truth, at 4,096 times the largest
+  sample. Four times the allowance should cover that, but can halve the biggest sample.
 
 ## Rules that must always hold
 1. Each sample contains every document from the smaller samples, and none twice.

@@ -96,8 +96,8 @@ of that largest sample.
 
 Steep growth can still hide in the noise of a slower script, which is at least 10 ms or 0.5 MB, and
 then a range can be far too low. The same goes for growth that's steeper than cubic, and in quick
-samples, for growth that's steeper than the square or hides in more noise than they allow for. So
-let the largest sample run for seconds.
+samples, for growth that's steeper than the square, or a square that's larger than they allow for
+but doesn't yet stand out from the noise. So let the largest sample run for seconds.
 
 ## What's proved, and what's tested
 
@@ -141,8 +141,9 @@ where a proof stops.
 - From quick samples, a range has no upper end, or its top is above its low end by at least 10 ms or
   0.5 MB times R² − 1, for a sample with R times the text of the largest completed one. From other
   samples, it's R − 1.
-- *That the top then holds a cost that grows with the square is only tested, without noise. So is
-  turning a sample's bytes and documents into its amount of text.*
+- *That the top then holds the true cost is only tested, without noise, and for a square of up to
+  10 ms or 0.5 MB in the largest sample. Turning a sample's bytes and documents into its amount of
+  text is only tested too.*
 
 **Nothing that was seen not to fit is said to fit.**
 - Once the command has failed, a sample is said to fit only if one at least as big has completed,
