@@ -1,11 +1,9 @@
 # Notes
 
 ## Open questions about the spec
-- **Should quick samples allow for a larger unseen square?** A square of up to 40 ms or 2 MB in the
-  largest sample is still within the noise of the smaller ones. So the quadratic curve can fail its
-  test and be left out, while the top allows for only 10 ms or 0.5 MB. On made-up costs with a
-  linear part and such a square, the top was as low as 27% of the truth, at 4,096 times the largest
-  sample. Four times the allowance should cover that, but can halve the biggest sample.
+- **Should the line on time be left out when a part is too big to be likely to fit?** It's printed
+  whenever every range has a top, as the ticket says. So it can count a part that's larger than a
+  sample on which the command failed, and that part may never finish.
 
 ## Rules that must always hold
 1. Each sample contains every document from the smaller samples, and none twice.
@@ -15,12 +13,17 @@
 4. When several curves fit about equally well, the forecast covers all of them.
 5. I'm never told that a sample fits when it, or a smaller one, has been seen not to.
 6. My script is stopped at its limits, with every process that it started.
-7. My corpus is never changed, and no sample is left on my disk. A signal that can't be caught
-   may leave the sample behind.
+7. My corpus is never changed, and no sample is left on my disk, apart from what I ask to keep. A
+   signal that can't be caught may leave the sample behind.
 8. From quick samples, the top of a range always allows for unseen growth with the square of the
    text.
 9. After a failure, I'm told that a sample fits only if one at least as big has completed. A run
    that a limit stopped isn't a failure.
+10. Every document is in exactly one part, whole. A file's parts, joined in name order, are that
+    file byte for byte.
+11. No part has more documents or bytes than the biggest sample, unless it's one document and I'm
+    told so.
+12. A destination is complete or absent, and nothing of mine is overwritten.
 
 ## Other rules that a user would notice
 - In a folder, a document is a file. In a single file it's a line, a paragraph, or the lines from
@@ -60,6 +63,8 @@
 - The top of a range allows for 10 ms and 0.5 MB of unseen growth, times R − 1, where R is how many
   times the largest completed sample's text it reaches. From quick samples, that's R² − 1, for both
   time and memory. Text is counted as bytes, plus one for each document.
+- That allowance is a stated limit. A square of up to 40 ms or 2 MB in the largest quick sample can
+  still hide in the noise, and the top can then be as low as a quarter of the truth.
 - A curve's room for error is 5%, plus its miss and another 5% for each doubling beyond the largest
   completed sample. An unfinished run outgrows it by using more than that, and 10 ms or 0.5 MB.
 - The forecast has no upper end if each of the best curves has been outgrown by an unfinished run,
@@ -73,3 +78,18 @@
   sample stays, in a folder named `willitfit-` and a number. No second process is kept to remove it.
 - A sample is removed with whatever the command put beside it, even if that's read-only. One that
   can't be removed is named on standard error, and the program carries on.
+- `--save-sample` and `--split` write whenever the report names a biggest sample, even after a
+  failure, and the sample comes first. If it can't be saved, the parts aren't tried.
+- Each part in turn takes as many consecutive documents as it can. A folder's are in byte order of
+  their names, and each subfolder is entered where its name comes.
+- A part's time is the top of the range for the smallest sample with at least its documents and its
+  bytes. Without a forecast there's no top, and so no line on time, even if the whole corpus was run.
+- A destination is checked before any run, and again when it's written. The check makes a hidden
+  file or folder beside it, and removes that.
+- A destination may end in a slash if it's to be a folder.
+- A destination in `/tmp` or `$TMPDIR` is refused if a link on its way leads out of that folder.
+- What's kept has the permissions of any new file, and is synced to the disk before it appears.
+- A folder is listed again before its parts appear. It has changed if a document has been added,
+  removed or renamed, or has another size. An edit that keeps the size isn't seen.
+- A signal that can't be caught leaves an unfinished destination beside its place, under a hidden
+  name. The next run with that destination removes it.
