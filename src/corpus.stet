@@ -145,7 +145,36 @@ fn copy_ranges(
   to: Path,
 ) -> Written {
   // The sample is the chosen documents, each of them whole, and nothing else.
-  claim never uses files except [files.read, io.create_new, file_changes.write_from, copy_range]
+  claim never uses files except [files.read, io.create_new, file_changes.write_from, add]
+  claim every text: List<u8> {
+    if succeeds and io.holds(from.display(), text) and lie_within(offsets, text) {
+      result == members.flat_map(position => document_at(position, offsets, text))
+    }
+  }
+
+  var written: Written = proof_only([])
+  file_changes.write_from(io.create_new(to, replacing: none), 0, (edit sample) => {
+    written = read_documents(
+      from,
+      expected,
+      offsets,
+      members,
+      (chunk, edit so_far) => add(chunk, edit sample, edit so_far),
+    )
+  })
+
+  written
+}
+
+// Gives `write` the chosen documents of a single file.
+fn read_documents<E>(
+  from: Path,
+  expected: io.Stat,
+  offsets: [Size],
+  members: [Int],
+  write: fn([u8], edit Written) fails E,
+) -> Written {
+  claim never uses files except [files.read, write]
   claim every text: List<u8> {
     if succeeds and io.holds(from.display(), text) and lie_within(offsets, text) {
       result == members.flat_map(position => document_at(position, offsets, text))
@@ -154,22 +183,6 @@ fn copy_ranges(
 
   source = io.open(from)
   var written: Written = proof_only([])
-  file_changes.write_from(io.create_new(to, replacing: none), 0, (edit sample) => {
-    written = copy_documents(source, offsets, members, edit sample)
-  })
-
-  // The offsets of a file that has been edited would cut its documents.
-  if source.stat() != expected { fail Problem.changed }
-  written
-}
-
-fn copy_documents(
-  source: io.File,
-  offsets: [Size],
-  members: [Int],
-  edit target: Writer,
-) -> Written {
-  var written: Written = proof_only([])
   for done, position in members {
     invariant every text: List<u8> {
       if io.holds(source.name, text) and lie_within(offsets, text) {
@@ -177,10 +190,11 @@ fn copy_documents(
       }
     }
 
-    if not tasks.yield_now() { fail source.error(:canceled) }
-    copy_range(source, offsets[position], offsets[position + 1], edit target, edit written)
+    read_range(source, offsets[position], offsets[position + 1], edit written, write)
   }
 
+  // The offsets of a file that has been edited would cut its documents.
+  if source.stat() != expected { fail Problem.changed }
   written
 }
 
@@ -213,12 +227,7 @@ fn copy_files(from: Path, names: [Text], lengths: [Size], members: [Int], to: Pa
 
 fn copy_file(source: io.Folder, name: Str, length: Size, sample: io.Folder) -> Written {
   // The copy is the whole file, under the same name, and has the size that it was listed with.
-  claim never uses files except [
-    files.read,
-    io.Folder.create_new,
-    file_changes.write_from,
-    copy_range,
-  ]
+  claim never uses files except [files.read, io.Folder.create_new, file_changes.write_from, add]
   claim before io.Folder.create_new(folder, created, _) {
     identical(folder, sample) and created == name
   }
@@ -227,21 +236,45 @@ fn copy_file(source: io.Folder, name: Str, length: Size, sample: io.Folder) -> W
     if succeeds and io.holds(source.name_of(name), text) { result == text and text.size == length }
   }
 
-  document = source.open(name)
   var written: Written = proof_only([])
   file_changes.write_from(sample.create_new(name, replacing: none), 0, (edit target) => {
-    copy_range(document, 0, length, edit target, edit written)
+    written =
+      read_file(source, name, length, (chunk, edit so_far) => add(chunk, edit target, edit so_far))
   })
 
+  written
+}
+
+// Gives `write` one document of a folder.
+fn read_file<E>(
+  source: io.Folder,
+  name: Str,
+  length: Size,
+  write: fn([u8], edit Written) fails E,
+) -> Written {
+  claim never uses files except [files.read, write]
+  claim every text: List<u8> {
+    if succeeds and io.holds(source.name_of(name), text) { result == text and text.size == length }
+  }
+
+  document = source.open(name)
+  var written: Written = proof_only([])
+  read_range(document, 0, length, edit written, write)
   if document.size() != length { fail Problem.changed }
   written
 }
 
-// Adds the bytes from `start` up to `end`.
-fn copy_range(source: io.File, start: Size, end: Size, edit target: Writer, edit written: Written) {
+// Gives `write` the bytes from `start` up to `end`.
+fn read_range<E>(
+  source: io.File,
+  start: Size,
+  end: Size,
+  edit written: Written,
+  write: fn([u8], edit Written) fails E,
+) {
   require start <= end
 
-  claim never uses files except [files.read, add]
+  claim never uses files except [files.read, write]
   claim every text: List<u8> {
     if succeeds and io.holds(source.name, text) and end <= text.size {
       written == old written + text[start..end]
@@ -257,8 +290,9 @@ fn copy_range(source: io.File, start: Size, end: Size, edit target: Writer, edit
       }
     }
 
+    if not tasks.yield_now() { fail source.error(:canceled) }
     chunk = source.read_exact(at, min(end - at, chunk_size)) else fail Problem.changed
-    add(chunk, edit target, edit written)
+    write(chunk, edit written)
     at += chunk.size
   }
 }
