@@ -1,9 +1,10 @@
 // Lists the documents of a corpus, and copies some of them to make a sample.
 import file_changes { Writer }
-import file_trees
+import file_trees { TreeWriter }
 import io
 import system
 import tasks
+import ./destination { Destination }
 import ./documents { Split, lie_within }
 
 const chunk_size = 1 << 16
@@ -128,6 +129,21 @@ pub fn Corpus.write_sample(self, members: [Int], to: Path) {
   }
 }
 
+// Saves just what `write_sample` would write.
+pub fn Corpus.save_sample(self, members: [Int], to: Destination) {
+  require members.is_sorted()
+
+  match @layout {
+    :one_file(stat, offsets) => to.save_file(output => {
+      _ = read_documents(@path, stat, offsets, members, (chunk, edit written) => {
+        pass_on(chunk, edit written, output)
+      })
+    })
+    :folder(names) =>
+      to.save_folder((edit tree) => { add_files(@path, names, @lengths, members, "", edit tree) })
+  }
+}
+
 // All that has been added to a file of the sample. Only proofs can read it.
 type Written = ProofOnly<List<u8>>
 
@@ -245,6 +261,27 @@ fn copy_file(source: io.Folder, name: Str, length: Size, sample: io.Folder) -> W
   written
 }
 
+// Adds the chosen files to `tree`, with `prefix` before their names.
+fn add_files(
+  from: Path,
+  names: [Text],
+  lengths: [Size],
+  members: [Int],
+  prefix: Str,
+  edit tree: TreeWriter,
+) {
+  source = io.Folder.open_to_read(from)
+  for position in members {
+    stop_if_canceled(from)
+    name = names[position]
+    tree.add_file("{prefix}{name}", output => {
+      _ = read_file(source, name, lengths[position], (chunk, edit written) => {
+        pass_on(chunk, edit written, output)
+      })
+    })
+  }
+}
+
 // Gives `write` one document of a folder.
 fn read_file<E>(
   source: io.Folder,
@@ -305,6 +342,14 @@ fn add(chunk: [u8], edit target: Writer, edit written: Written) {
   claim before Writer.add(_, bytes) { bytes == chunk }
 
   target.add(chunk)
+  written = proof_only(written + chunk)
+}
+
+// Like `add`, for a destination's file.
+fn pass_on<E>(chunk: [u8], edit written: Written, output: fn([u8]) fails E) {
+  claim if succeeds { written == old written + chunk }
+
+  output(chunk)
   written = proof_only(written + chunk)
 }
 

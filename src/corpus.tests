@@ -1,7 +1,8 @@
 import file_details
 import system { FakeDisk }
+import unix
 
-with Fs, Disk, FileInfo, FileControl = FakeDisk.new()
+with Process = unix.FakeProcess.new(), Fs, Disk, FileInfo, FileControl = FakeDisk.new()
 
 fn open_text(text: Str, split: Split?) -> Corpus {
   io.save("corpus", text)
@@ -125,8 +126,8 @@ fn make_folder_corpus() {
   io.save("texts/.DS_Store", "hidden")
 }
 
-fn sampled_files() -> List<(Text, Text)> {
-  sample = io.Folder.open_to_read("sample")
+fn sampled_files(path: Path = "sample") -> List<(Text, Text)> {
+  sample = io.Folder.open_to_read(path)
   files = sample.walk(enter: _ => true).filter(entry => entry.stat.kind is :file)
   files.map(entry => (entry.name, sample.read_text(entry.name)))
 }
@@ -147,6 +148,27 @@ test "a file in a folder may be longer than any buffer" {
   io.save("texts/long.txt", long)
   Corpus.open("texts", none).write_sample([0], "sample")
   expect sampled_files() == [("long.txt", long)]
+}
+
+test "a folder's saved sample is the one that a command is given" (chosen: u8) {
+  make_folder_corpus()
+  io.save("texts/odd\n\\name", "fifth")
+  corpus = Corpus.open("texts", none)
+  members = List.filled_by(5, i => i).filter(i => ((chosen >> i) & 1) == 1)
+  corpus.write_sample(members, "sample")
+  corpus.save_sample(members, Destination.new("kept", :folder, "texts"))
+  expect sampled_files("kept") == sampled_files() and sampled_files().size == members.size
+}
+
+test "no sample is saved from a corpus that has changed" {
+  make_folder_corpus()
+  io.save("corpus", "one\ntwo\n")
+  (path, kind, edited): (Path, destination.Kind, Path) =
+    each(("corpus", :file, "corpus"), ("texts", :folder, "texts/b/deep/x.txt"))
+  corpus = Corpus.open(path, none)
+  io.append_lines(edited, "more\n")
+  expect corpus.save_sample([0, 1], Destination.new("kept", kind, path)) fails Problem.changed
+  expect io.list_names(".") == ["corpus", "texts"]
 }
 
 test "links are left out, and counted" {

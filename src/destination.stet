@@ -95,15 +95,15 @@ fn Destination.check_place(self) {
 fn Destination.location(self) -> Text {
   path: Path = "{@name}"
   last = system.decode_file_name((path.name() else fail @refusal(:no_folder)).bytes)
+  folder = match FileInfo.open_parent(path, :read) {
+    :ok(folder) => folder
+    :failed(:missing) => fail @refusal(:no_folder)
+    :failed(reason) => fail io.error(path, reason)
+  }
 
-  // With a slash at its end, the path would stand for the folder that's still to be made.
-  file_details.with_parent("{@name.parent_folder()}/{last}", (folder, _) => {
-    match FileInfo.real_path_of(folder.handle) {
-      :ok(parent) => with_slash(parent) + last
-      :failed(reason) => fail io.error(path, reason)
-    }
-  }) catch io.Error { reason: :missing, .. } {
-    fail @refusal(:no_folder)
+  match FileInfo.real_path_of(folder) {
+    :ok(parent) => with_slash(parent) + last
+    :failed(reason) => fail io.error(path, reason)
   }
 }
 

@@ -2,11 +2,14 @@
 import cli
 import exec
 import file_details
+import file_trees
 import io
 import system
 import tasks
 import unix
 import ./corpus { Corpus }
+import ./destination
+import ./keep
 import ./meter
 import ./options { Options }
 import ./report
@@ -29,12 +32,15 @@ claim before Corpus.write_sample(source, members, _) {
 // Nothing else runs the command. The meter is this program too.
 claim never uses programs except [survey.measure_once, meter.serve]
 
-// Nothing is written but samples, and nothing is unlocked or removed but a folder that this program
-// made.
+// Nothing is written but samples and what the user asks to keep, and nothing is unlocked or removed
+// but a folder that this program made.
 claim never uses files except [
   files.read,
   file_details.make_folder,
   Corpus.write_sample,
+  destination.Destination.save_file,
+  destination.Destination.save_folder,
+  file_trees.TreeWriter.add_file,
   survey.unlock_folders,
   io.remove_tree,
   exec.run,
@@ -80,12 +86,14 @@ fn run(given: Options) -> u8 {
   command = given.command_words(Env.get("PWD") else "")
   texts = Corpus.open(given.corpus.path(), given.split())
   plan = given.plan(command, texts, available)
+  request = given.request(texts)
   draw = Draw.new(texts.lengths, given.seed)
 
   Console.print(report.heading(draw.whole(), texts.skipped, plan.limits))
   results = survey.conduct(texts, draw, plan, run => Console.print(report.run_row(run)))
   outlook = Outlook.new(results.runs, given.capacity(available))
   io.write_stdout(report.interruption(results) + report.conclusion(outlook, draw))
+  if not keep.carry_out(request, texts, draw, outlook) { return 1 }
 
   has_failed = results.runs.any(run => run.ending is :failed(_))
   has_answer = outlook.has_curves() or outlook.full_run(draw.whole()) is not none
@@ -100,6 +108,7 @@ fn run_and_report_failure(given: Options) -> u8 {
     match e {
       options.Mistake(mistake) => io.report(2, "willitfit: {mistake.message}")
       corpus.Problem(problem) => io.report(2, "willitfit: {problem.message}")
+      destination.Refused(refusal) => io.report(2, "willitfit: {refusal}")
       meter.MeterFailed(failure) => io.report(2, "willitfit: {failure}")
       io.Error(failure) => io.report(2, "willitfit: {failure}")
     }

@@ -355,6 +355,51 @@ test "two forecasts at once don't disturb each other" with scenarios {
   })
 }
 
+fn numbered_lines(count: Int) -> List<Text> {
+  List.filled_by(count, n => "{(n + 1).zero_pad(4)}\n")
+}
+
+// The names that a test has added to the working folder, with the hidden ones.
+fn new_names() -> List<Text> {
+  names = scenarios.main_host().run_function(() => io.list_names("."))
+  names.filter(name => name is not "data" | "news.txt" | "texts")
+}
+
+test "the saved sample is the biggest, just as the command was given it" with scenarios {
+  with_tool(() => {
+    write_file("n.txt", numbered_lines(1000).join(""))
+    flags = "--smallest 40 --largest 160"
+    plain = run_command("{flags} n.txt keep \{sample}")
+    expect plain.stdout.ends_with("likely to fit: 160 documents (800 B).\n")
+    runs = scenarios.read_file("/tmp/kept") else ""
+    scenarios.remove_file("/tmp/kept")
+
+    expect run_command("--save-sample keep.txt {flags} n.txt keep \{sample}")
+      == CommandResult { ..plain, stdout: plain.stdout + "Saved the sample to keep.txt.\n" }
+    expect scenarios.read_file("/tmp/kept") == runs
+    expect runs.ends_with("=\n{scenarios.read_file("keep.txt") else ""}=\n")
+  })
+}
+
+test "a sample is saved after a failure, and beyond the sizes that were run" with scenarios {
+  (command, exit_code, documents) = each(("fragile", 1, 160), ("hoard", 0, 3634))
+  with_tool(() => {
+    expect forecast_of(command, "--save-sample keep.txt").exit_code == exit_code
+    expect scenarios.read_file("keep.txt") == "a short piece of news\n".repeat(documents)
+  })
+}
+
+test "nothing is written if no sample is likely to fit" with scenarios {
+  flags = "--save-sample tiny.txt"
+  with_tool(() => {
+    result = forecast_of("tally", "{flags} --machine-memory 1K")
+    expect result.exit_code == 1 and new_names() == []
+    expect result.stdout.ends_with(
+      "likely to fit: none.\nNothing was written, since no sample is likely to fit.\n"
+    )
+  })
+}
+
 fn refusal(arguments: Str) -> Text {
   result = run_command(arguments)
   expect result.exit_code == 2 and result.stdout == ""
@@ -410,5 +455,15 @@ test "mistakes are explained before anything runs" with scenarios {
     expect refusal("--time-limit 0s news.txt wc").contains("above zero")
     expect refusal("empty.txt wc") == "willitfit: the corpus has no documents\n"
     expect refusal("nowhere wc") == "willitfit: \"nowhere\": no such file or folder\n"
+  })
+}
+
+test "a destination is refused before anything runs" with scenarios {
+  option = "--save-sample"
+  with_tool(() => {
+    expect refusal("{option} texts news.txt wc") == "willitfit: \"texts\" already exists\n"
+    expect refusal("{option} no/out news.txt wc").contains("is in a folder that doesn't exist")
+    expect refusal("{option} texts/out texts ls \{sample}").contains("is inside the corpus")
+    expect new_names() == []
   })
 }

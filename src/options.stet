@@ -2,7 +2,9 @@
 import cli
 import settings
 import ./corpus { Corpus }
+import ./destination { Destination, Kind }
 import ./documents { Split }
+import ./keep { Request }
 import ./meter { Limits }
 import ./samples
 import ./survey { Plan, names_sample }
@@ -26,6 +28,7 @@ pub data Options {
   machine_memory: ByteCount?,  // the memory that the full run may use (what's free by default)
   deadline: TimeSpan?,  // the time that the full run may take, such as 8h (no limit by default)
   seed: Int = 1,  // chooses the samples
+  save_sample: cli.File?,  // afterward, write the biggest sample that's likely to fit here
 } where not (paragraphs and starts_with is not none), "give --paragraphs or --starts-with, not both"
 
 pub Options is cli.Cli {
@@ -34,6 +37,7 @@ pub Options is cli.Cli {
   starts_with as "--starts-with TEXT"
   machine_memory as "--machine-memory SIZE"
   memory_limit as "--memory-limit SIZE"
+  save_sample as "--save-sample PATH"
 }
 
 type Documents = Int where it >= 1
@@ -130,6 +134,16 @@ pub fn Options.capacity(self, available_memory: Int) -> Capacity {
     memory: F64(@machine_memory?.bytes else available_memory),
     seconds: if @deadline is some(deadline) { deadline.float_seconds() } else { none },
   }
+}
+
+// Fails if what the user asks to keep couldn't be written there.
+pub fn Options.request(self, corpus: Corpus) -> Request {
+  kind: Kind = if corpus.is_folder() { :folder } else { :file }
+  Request { sample: @destination(@save_sample, kind) }
+}
+
+fn Options.destination(self, place: cli.File?, kind: Kind) -> Destination? {
+  Destination.new((try place).setting(), kind, @corpus.path())
 }
 
 // Keeps the corpus's extension, which a script may go by, but nothing that a shell would interpret.

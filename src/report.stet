@@ -64,6 +64,10 @@ pub fn conclusion(outlook: Outlook, draw: Draw) -> Text {
     + "Biggest sample likely to fit: {biggest}.\n"
 }
 
+pub const nothing_written = "Nothing was written, since no sample is likely to fit.\n"
+
+pub fn saved_sample(path: Str) -> Text { "Saved the sample to {path}.\n" }
+
 fn needs(outlook: Outlook, whole: Sample) -> Text {
   if outlook.full_run(whole) is some(run) {
     title = "The whole corpus was run, so it needs no forecast:"
