@@ -1,4 +1,4 @@
-// Lists the documents of a corpus, and copies some of them to make a sample.
+// Lists the documents of a corpus, and copies some of them to make a sample or a part.
 import file_changes { Writer }
 import file_trees { TreeWriter }
 import io
@@ -6,6 +6,7 @@ import system
 import tasks
 import ./destination { Destination }
 import ./documents { Split, lie_within }
+import ./parts { Part }
 
 const chunk_size = 1 << 16
 
@@ -144,6 +145,33 @@ pub fn Corpus.save_sample(self, members: [Int], to: Destination) {
   }
 }
 
+// Saves a folder that holds the parts.
+pub fn Corpus.save_parts(self, division: [Part], extension: Str, to: Destination) {
+  to.save_folder((edit tree) => {
+    for index, part in division {
+      @add_part(part, parts.name(index, division.size, extension), edit tree)
+    }
+
+    // A file that has joined the folder would be in no part.
+    if @is_folder() {
+      listed = open_folder(@path)
+      if listed.layout != @layout or listed.lengths != @lengths { fail Problem.changed }
+    }
+  })
+}
+
+fn Corpus.add_part(self, part: Part, name: Str, edit tree: TreeWriter) {
+  match @layout {
+    :one_file(stat, offsets) => tree.add_file(name, output => {
+      _ = read_span(@path, stat, offsets[part.start], offsets[part.end], output)
+    })
+    :folder(names) => {
+      members = List.filled_by(part.documents(), n => part.start + n)
+      add_files(@path, names, @lengths, members, "{name}/", edit tree)
+    }
+  }
+}
+
 // All that has been added to a file of the sample. Only proofs can read it.
 type Written = ProofOnly<List<u8>>
 
@@ -210,6 +238,33 @@ fn read_documents<E>(
   }
 
   // The offsets of a file that has been edited would cut its documents.
+  if source.stat() != expected { fail Problem.changed }
+  written
+}
+
+// Gives `output` consecutive documents of a single file, which is much quicker than one at a time.
+fn read_span<E>(
+  from: Path,
+  expected: io.Stat,
+  start: Size,
+  end: Size,
+  output: fn([u8]) fails E,
+) -> Written {
+  require start <= end
+
+  claim never uses files except [files.read, output]
+  claim every text: List<u8> {
+    if succeeds and io.holds(from.display(), text) and end <= text.size {
+      result == text[start..end]
+    }
+  }
+
+  source = io.open(from)
+  var written: Written = proof_only([])
+  read_range(source, start, end, edit written, (chunk, edit so_far) => {
+    pass_on(chunk, edit so_far, output)
+  })
+
   if source.stat() != expected { fail Problem.changed }
   written
 }

@@ -1,6 +1,7 @@
 import file_details
 import system { FakeDisk }
 import unix
+import ./samples { Sample }
 
 with Process = unix.FakeProcess.new(), Fs, Disk, FileInfo, FileControl = FakeDisk.new()
 
@@ -168,6 +169,58 @@ test "no sample is saved from a corpus that has changed" {
   corpus = Corpus.open(path, none)
   io.append_lines(edited, "more\n")
   expect corpus.save_sample([0, 1], Destination.new("kept", kind, path)) fails Problem.changed
+  expect io.list_names(".") == ["corpus", "texts"]
+}
+
+fn split_up(corpus: Corpus, documents: Size, bytes: Size) {
+  division = parts.divide(corpus.lengths, Sample { documents, bytes })
+  corpus.save_parts(division, ".txt", Destination.new("parts", :folder, corpus.path))
+}
+
+type Few = Int where 1 <= it <= 12
+
+test "a file's parts are its documents, and add up to it in name order" (
+  pieces: List<Piece>,
+  format: Format,
+  documents: Few,
+  bytes: Few,
+) {
+  text = pieces.map(piece => piece.text).join("")
+  if text.is_blank() { return }
+
+  split_up(open_text(text, format.split), documents, bytes)
+  written = sampled_files("parts").map(file => file.1)
+  expect written.join("") == text
+
+  held = written.map(part => documents_of(part, format.split))
+  expect held.join([]) == documents_of(text, format.split)
+  for some_documents in held {
+    expect some_documents.size <= documents
+    expect some_documents.size == 1 or some_documents.join("").size <= bytes
+  }
+}
+
+test "a folder's parts keep their files' names, and enter a subfolder where its name comes" {
+  make_folder_corpus()
+  io.save("texts/b.txt", "after b/")
+  split_up(Corpus.open("texts", none), 3, 100)
+  expect sampled_files("parts") == [
+    ("part-1.txt/a.txt", "first"),
+    ("part-1.txt/b/deep/x.txt", "second\n\nstill second"),
+    ("part-1.txt/b/empty.txt", ""),
+    ("part-2.txt/b.txt", "after b/"),
+    ("part-2.txt/c/y.txt", "fourth"),
+  ]
+}
+
+test "a corpus that has changed isn't split, even if it has only gained a file" {
+  make_folder_corpus()
+  io.save("corpus", "one\ntwo\n")
+  (path, edited): (Path, Path) =
+    each(("corpus", "corpus"), ("texts", "texts/c/y.txt"), ("texts", "texts/c/z.txt"))
+  corpus = Corpus.open(path, none)
+  io.append_lines(edited, "more\n")
+  expect split_up(corpus, 1, 100) fails Problem.changed
   expect io.list_names(".") == ["corpus", "texts"]
 }
 

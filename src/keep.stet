@@ -2,15 +2,17 @@
 import io
 import ./corpus { Corpus }
 import ./destination { Destination }
+import ./parts { Part }
 import ./report
-import ./samples { Draw }
+import ./samples { Draw, Sample }
 import ./verdict { Outlook }
 
-pub data Request { sample: Destination? }
+// `extension` ends the name of each part.
+pub data Request { sample: Destination?, parts: Destination?, extension: Text }
 
 // Returns false if something was asked for, and no sample is likely to fit.
 pub fn carry_out(request: Request, corpus: Corpus, draw: Draw, outlook: Outlook) -> Bool {
-  if request.sample is none { return true }
+  if request.sample is none and request.parts is none { return true }
 
   biggest = outlook.biggest_sample(draw) else {
     io.write_stdout(report.nothing_written)
@@ -22,5 +24,25 @@ pub fn carry_out(request: Request, corpus: Corpus, draw: Draw, outlook: Outlook)
     io.write_stdout(report.saved_sample(to.name))
   }
 
+  if request.parts is some(to) {
+    division = parts.divide(corpus.lengths, biggest)
+    corpus.save_parts(division, request.extension, to)
+    io.write_stdout(
+      report.wrote_parts(division.size, to.name) + warnings(division, biggest, request.extension)
+    )
+  }
+
   true
+}
+
+// A line for each part that has more bytes than the biggest sample.
+fn warnings(division: [Part], biggest: Sample, extension: Str) -> Text {
+  var text = ""
+  for index, part in division {
+    if part.bytes > biggest.bytes {
+      text += report.oversized_part(parts.name(index, division.size, extension), part)
+    }
+  }
+
+  text
 }

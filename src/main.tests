@@ -389,8 +389,62 @@ test "a sample is saved after a failure, and beyond the sizes that were run" wit
   })
 }
 
+fn part_names(folder: Path) -> List<Text> {
+  scenarios.main_host().run_function(() => io.list_names(folder))
+}
+
+test "a document that's too big gets a part to itself, and is named" with scenarios {
+  var lines = numbered_lines(100)
+  lines[54] = "x".repeat(499) + "\n"
+  with_tool(() => {
+    write_file("m.txt", lines.join(""))
+    result = run_command("--split out --smallest 10 --largest 10 m.txt tally \{sample}")
+    expect result.exit_code == 1
+    expect result.stdout.ends_with("""
+      Biggest sample likely to fit: 10 documents (50 B).
+      Wrote 12 parts to out.
+      Too big to be likely to fit: part-07.txt (500 B).
+
+      """)
+    expect part_names("out").size == 12
+    expect scenarios.read_file("out/part-06.txt") == lines[50..54].join("")
+    expect scenarios.read_file("out/part-07.txt") == lines[54]
+    expect scenarios.read_file("out/part-12.txt") == lines[95..].join("")
+  })
+}
+
+test "a corpus that fits is one part" with scenarios {
+  with_tool(() => {
+    result = forecast_of("tally", "--smallest 10000 --split one")
+    expect result.exit_code == 0 and result.stdout.ends_with("\nWrote 1 part to one.\n")
+    expect scenarios.read_file("one/part-1.txt") == scenarios.read_file("news.txt")
+  })
+}
+
+test "a sample that was saved stays, though the disk has no room for the parts" with scenarios {
+  with_tool(() => {
+    scenarios.main_host().edit_disk((edit disk) => { disk.free_bytes = 100_000 })
+    result = forecast_of("fragile", "--save-sample keep.txt --split parts")
+    expect result.exit_code == 2 and result.stdout.ends_with("Saved the sample to keep.txt.\n")
+    expect result.stderr == "willitfit: \"parts\": the disk is full\n"
+    expect new_names() == ["keep.txt"]
+  })
+}
+
+test "of two runs that split into one folder, just one does" with scenarios {
+  with_tool(() => {
+    first = scenarios.start_command("--split out --smallest 2500 news.txt tally \{sample}")
+    scenarios.wait(50ms)
+    second =
+      scenarios.start_command("--split out --largest 5000 --smallest 5000 news.txt tally \{sample}")
+    expect [first.wait_for_exit(10m), second.wait_for_exit(10m)] == [1, 2]
+    expect second.stdout().contains("Biggest sample") and not second.stdout().contains("Wrote")
+    expect new_names() == ["out"] and part_names("out").size == 4
+  })
+}
+
 test "nothing is written if no sample is likely to fit" with scenarios {
-  flags = "--save-sample tiny.txt"
+  flags = each("--save-sample tiny.txt", "--split tiny", "--save-sample tiny.txt --split tiny")
   with_tool(() => {
     result = forecast_of("tally", "{flags} --machine-memory 1K")
     expect result.exit_code == 1 and new_names() == []
@@ -459,11 +513,12 @@ test "mistakes are explained before anything runs" with scenarios {
 }
 
 test "a destination is refused before anything runs" with scenarios {
-  option = "--save-sample"
+  option = each("--save-sample", "--split")
   with_tool(() => {
     expect refusal("{option} texts news.txt wc") == "willitfit: \"texts\" already exists\n"
     expect refusal("{option} no/out news.txt wc").contains("is in a folder that doesn't exist")
     expect refusal("{option} texts/out texts ls \{sample}").contains("is inside the corpus")
+    expect refusal("--save-sample out --split ./out/ news.txt wc").contains("can't hold both")
     expect new_names() == []
   })
 }

@@ -29,6 +29,7 @@ pub data Options {
   deadline: TimeSpan?,  // the time that the full run may take, such as 8h (no limit by default)
   seed: Int = 1,  // chooses the samples
   save_sample: cli.File?,  // afterward, write the biggest sample that's likely to fit here
+  parts_folder: cli.File?,  // afterward, write the corpus here, in parts no bigger than that sample
 } where not (paragraphs and starts_with is not none), "give --paragraphs or --starts-with, not both"
 
 pub Options is cli.Cli {
@@ -38,6 +39,7 @@ pub Options is cli.Cli {
   machine_memory as "--machine-memory SIZE"
   memory_limit as "--memory-limit SIZE"
   save_sample as "--save-sample PATH"
+  parts_folder as "--split FOLDER"
 }
 
 type Documents = Int where it >= 1
@@ -139,18 +141,23 @@ pub fn Options.capacity(self, available_memory: Int) -> Capacity {
 // Fails if what the user asks to keep couldn't be written there.
 pub fn Options.request(self, corpus: Corpus) -> Request {
   kind: Kind = if corpus.is_folder() { :folder } else { :file }
-  Request { sample: @destination(@save_sample, kind) }
+  sample = @destination(@save_sample, kind)
+  parts = @destination(@parts_folder, :folder)
+  if sample is some(one) and parts is some(other) { one.check_apart_from(other) }
+  Request { sample, parts, extension: extension_of(@corpus.text()) }
 }
 
 fn Options.destination(self, place: cli.File?, kind: Kind) -> Destination? {
   Destination.new((try place).setting(), kind, @corpus.path())
 }
 
+fn sample_name(corpus_path: Str) -> Text { "sample{extension_of(corpus_path)}" }
+
 // Keeps the corpus's extension, which a script may go by, but nothing that a shell would interpret.
-fn sample_name(corpus_path: Str) -> Text {
-  (_, some(extension)) = corpus_path.cut_last('.') else return "sample"
+fn extension_of(corpus_path: Str) -> Text {
+  (_, some(extension)) = corpus_path.cut_last('.') else return ""
   is_plain = not extension.is_empty() and extension.bytes.all(c => c.is_letter() or c.is_digit())
-  if is_plain { "sample.{extension}" } else { "sample" }
+  if is_plain { ".{extension}" } else { "" }
 }
 
 expect sample_name("my texts/news.2020.jsonl") == "sample.jsonl"

@@ -4,6 +4,7 @@ import unicode
 import ./curves { Amount }
 import ./forecast { Forecast, Standing }
 import ./meter { Limits }
+import ./parts { Part }
 import ./runs { Resource, Run }
 import ./samples { Draw, Sample }
 import ./survey { Survey }
@@ -67,6 +68,14 @@ pub fn conclusion(outlook: Outlook, draw: Draw) -> Text {
 pub const nothing_written = "Nothing was written, since no sample is likely to fit.\n"
 
 pub fn saved_sample(path: Str) -> Text { "Saved the sample to {path}.\n" }
+
+pub fn wrote_parts(count: Size, folder: Str) -> Text {
+  "Wrote {count.with_noun("part")} to {folder}.\n"
+}
+
+pub fn oversized_part(name: Str, part: Part) -> Text {
+  "Too big to be likely to fit: {name} ({bytes_text(F64(part.bytes))}).\n"
+}
 
 fn needs(outlook: Outlook, whole: Sample) -> Text {
   if outlook.full_run(whole) is some(run) {
