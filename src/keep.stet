@@ -28,7 +28,9 @@ pub fn carry_out(request: Request, corpus: Corpus, draw: Draw, outlook: Outlook)
     division = parts.divide(corpus.lengths, biggest)
     corpus.save_parts(division, request.extension, to)
     io.write_stdout(
-      report.wrote_parts(division.size, to.name) + warnings(division, biggest, request.extension)
+      report.wrote_parts(division.size, to.name)
+        + warnings(division, biggest, request.extension)
+        + report.time_for_parts(parts.total_time(division, outlook.time, draw))
     )
   }
 

@@ -413,6 +413,40 @@ test "a document that's too big gets a part to itself, and is named" with scenar
   })
 }
 
+// The seven runs would take 1.35 s.
+test "both options write after a failure, and the parts' times are added up" with scenarios {
+  lines = numbered_lines(1000)
+  with_tool(() => {
+    write_file("n.txt", lines.join(""))
+    result = run_command("--save-sample keep.txt --split parts n.txt fragile \{sample}")
+    expect result.exit_code == 1
+    expect result.stdout.ends_with("""
+      Biggest sample likely to fit: 160 documents (800 B).
+      Saved the sample to keep.txt.
+      Wrote 7 parts to parts.
+      Running the parts one after another is likely to take at most 1.4 s.
+
+      """)
+    expect part_names("parts").size == 7
+    for index, part in lines.chunks(160).list() {
+      expect scenarios.read_file("parts/part-{index + 1}.txt") == part.join("")
+    }
+  })
+}
+
+// The two runs would take 9.9 min. The whole corpus would take 16.7.
+test "the deadline applies to each part" with scenarios {
+  with_tool(() => {
+    expect forecast_of("pairs", "--time-limit 20s --deadline 10m --split parts").stdout
+      .ends_with("""
+        Biggest sample likely to fit: 7,148 documents (154 KiB).
+        Wrote 2 parts to parts.
+        Running the parts one after another is likely to take at most 11.5 min.
+
+        """)
+  })
+}
+
 test "a corpus that fits is one part" with scenarios {
   with_tool(() => {
     result = forecast_of("tally", "--smallest 10000 --split one")

@@ -1,5 +1,7 @@
 // Divides a corpus into parts that are no bigger than a given sample.
-import ./samples { Sample }
+import ./curves { Amount }
+import ./forecast { Forecast }
+import ./samples { Draw, Sample }
 
 // The documents at the positions from `start` up to `end`.
 pub data Part { start: Size, end: Size, bytes: Size } where start < end
@@ -56,6 +58,12 @@ fn part_from(start: Size, lengths: [Size], biggest: Sample) -> Part {
   }
 
   Part { start, end, bytes }
+}
+
+// The most that the parts are likely to take, one after another. It's infinite if a range has no
+// top.
+pub fn total_time(parts: [Part], time: Forecast, draw: Draw) -> Amount {
+  parts.sum(part => time.range(draw.smallest_with(part.documents(), part.bytes)).high)
 }
 
 // The leading zeros make the names sort as the parts do. `extension` has its dot, or is empty.

@@ -1,3 +1,5 @@
+import ./made_up { ladder, sample_of }
+
 fn counts(lengths: [Size], documents: Size, bytes: Size) -> List<Size> {
   divide(lengths, Sample { documents, bytes }).map(part => part.documents())
 }
@@ -41,4 +43,22 @@ test "names have the width of the last number, and so sort in order" {
   count = each(9, 10, 11, 99, 100, 1001)
   names = List.filled_by(count, index => name(index, count, ".txt"))
   for index in 1..count { expect names[index - 1] < names[index] }
+}
+
+// A millisecond for each document of 99 bytes.
+fn linear_time() -> Forecast { Forecast.new(ladder(n => n / 1000.0, _ => 1e6), :time) }
+
+test "a part is timed as the smallest sample with its documents and its bytes" {
+  draw = Draw.new(List.filled(100_000, Size(99)), 1)
+  of_short_documents = Part { start: 0, end: 30_000, bytes: 99 }
+  of_long_documents = Part { start: 30_000, end: 30_001, bytes: 99 * 20_000 + 1 }
+  tops = [30_000, 20_001].map(documents => linear_time().range(sample_of(documents)).high)
+  expect total_time([of_short_documents, of_long_documents], linear_time(), draw) == tops.sum()
+  expect 50.0 < tops.sum() < 60.0
+}
+
+test "without a forecast, the parts' time has no top" {
+  time = Forecast.new(linear_time().runs[..3], :time)
+  draw = Draw.new([99], 1)
+  expect total_time([Part { start: 0, end: 1, bytes: 99 }], time, draw) == F64.infinity()
 }

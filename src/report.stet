@@ -77,6 +77,11 @@ pub fn oversized_part(name: Str, part: Part) -> Text {
   "Too big to be likely to fit: {name} ({bytes_text(F64(part.bytes))}).\n"
 }
 
+pub fn time_for_parts(seconds: Amount) -> Text {
+  if not seconds.is_finite() { return "" }
+  "Running the parts one after another is likely to take at most {time_text(seconds)}.\n"
+}
+
 fn needs(outlook: Outlook, whole: Sample) -> Text {
   if outlook.full_run(whole) is some(run) {
     title = "The whole corpus was run, so it needs no forecast:"

@@ -60,6 +60,23 @@ pub fn Draw.whole(self) -> Sample {
   @sample(@total())
 }
 
+// The smallest sample that has at least these documents and these bytes.
+pub fn Draw.smallest_with(self, documents: Size, bytes: Size) -> Sample {
+  require documents <= @total(), bytes <= @whole().bytes
+
+  claim documents <= result.documents <= @total() and result == @sample(result.documents)
+  claim result.bytes >= bytes
+  claim result.documents == documents or @sample(result.documents - 1).bytes < bytes
+
+  var low = documents, high = @total()
+  while low < high {
+    middle = (low + high) / 2
+    if @bytes_before[middle] >= bytes { high = middle } else { low = middle + 1 }
+  }
+
+  @sample(high)
+}
+
 // Returns the positions of a sample's documents, in the corpus's own order.
 pub fn Draw.members(self, documents: Size) -> List<Int> {
   require documents <= @total()

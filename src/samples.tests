@@ -34,3 +34,16 @@ test "a sample comes from all over the corpus" {
     expect 60 <= members.count(position => position / 1000 == tenth) <= 140
   }
 }
+
+test "the smallest sample that holds a part is the first that a search finds" (
+  drawn: List<u8>,
+  seed: u8,
+  cuts: (u8, u8),
+) {
+  lengths = drawn.map(length => Size(length % 8))
+  part = lengths[min(Int(cuts.0), lengths.size)..].first_items(Int(cuts.1))
+  draw = Draw.new(lengths, seed)
+  all = List.filled_by(lengths.size + 1, documents => draw.sample(documents))
+  expect draw.smallest_with(part.size, part.sum())
+    == all.first_where(sample => sample.documents >= part.size and sample.bytes >= part.sum())
+}
