@@ -134,6 +134,18 @@ pub fn Corpus.write_sample(self, members: [Int], to: Path) {
 pub fn Corpus.save_sample(self, members: [Int], to: Destination) {
   require members.is_sorted()
 
+  claim before read_documents(from, _, starts, chosen, _) {
+    from == @path and chosen == members and @layout is :one_file(_, offsets) and starts == offsets
+  }
+
+  claim before add_files(from, listed, _, chosen, prefix, _) {
+    from == @path
+      and chosen == members
+      and @layout is :folder(names)
+      and listed == names
+      and prefix == ""
+  }
+
   match @layout {
     :one_file(stat, offsets) => to.save_file(output => {
       _ = read_documents(@path, stat, offsets, members, (chunk, edit written) => {
@@ -147,6 +159,17 @@ pub fn Corpus.save_sample(self, members: [Int], to: Destination) {
 
 // Saves a folder that holds the parts.
 pub fn Corpus.save_parts(self, division: [Part], extension: Str, to: Destination) {
+  // Each part is added once, in order, under its own number.
+  claim before Corpus.add_part(source, part, name, _) {
+    identical(source, self)
+      and division.get(Corpus.add_part.calls.size) == part
+      and name == parts.name(Corpus.add_part.calls.size, division.size, extension)
+  }
+
+  claim if succeeds {
+    Corpus.add_part.calls.size == division.size and Corpus.add_part never failed
+  }
+
   to.save_folder((edit tree) => {
     for index, part in division {
       @add_part(part, parts.name(index, division.size, extension), edit tree)
@@ -161,6 +184,18 @@ pub fn Corpus.save_parts(self, division: [Part], extension: Str, to: Destination
 }
 
 fn Corpus.add_part(self, part: Part, name: Str, edit tree: TreeWriter) {
+  // It's read from the start of its first document to the end of its last.
+  claim before read_span(from, _, start, end, _) {
+    from == @path
+      and @layout is :one_file(_, offsets)
+      and offsets.get(part.start) == start
+      and offsets.get(part.end) == end
+  }
+
+  claim before add_files(from, _, _, members, _, _) {
+    from == @path and members == range_list(part.start, part.end)
+  }
+
   match @layout {
     :one_file(stat, offsets) => tree.add_file(name, output => {
       _ = read_span(@path, stat, offsets[part.start], offsets[part.end], output)
@@ -269,6 +304,25 @@ fn read_span<E>(
   written
 }
 
+// Parts that cover the documents are, one after another, the text up to where the last one ends.
+pub proof fn parts_add_up(division: [Part], offsets: [Size], text: [u8], end: Int) {
+  require parts.cover(division, end), 0 <= end < offsets.size, offsets[0] == 0
+  require offsets.is_sorted(), offsets[end] <= text.size
+  decreases division.size
+
+  claim division.flat_map(part => text_of(part, offsets, text)) == text[..offsets[end]]
+
+  if division.last() is some(last) {
+    parts_add_up(division[..division.size - 1], offsets, text, last.start)
+  }
+}
+
+spec fn text_of(part: Part, offsets: [Size], text: [u8]) -> [u8] {
+  start = offsets.get(part.start) else 0
+  end = offsets.get(part.end) else 0
+  if start <= end <= text.size { text[start..end] } else { [] }
+}
+
 fn copy_files(from: Path, names: [Text], lengths: [Size], members: [Int], to: Path) {
   // Each of the chosen files is copied once, and no other is.
   claim if succeeds {
@@ -325,6 +379,14 @@ fn add_files(
   prefix: Str,
   edit tree: TreeWriter,
 ) {
+  // Each of them is added once, and no other is.
+  claim if succeeds { TreeWriter.add_file.calls.size == members.size }
+  claim before TreeWriter.add_file(_, added, _, _) {
+    members.get(TreeWriter.add_file.calls.size) is some(position)
+      and names.get(position) is some(name)
+      and added == "{prefix}{name}"
+  }
+
   source = io.Folder.open_to_read(from)
   for position in members {
     stop_if_canceled(from)

@@ -12,6 +12,26 @@ pub data Request { sample: Destination?, parts: Destination?, extension: Text }
 
 // Returns false if something was asked for, and no sample is likely to fit.
 pub fn carry_out(request: Request, corpus: Corpus, draw: Draw, outlook: Outlook) -> Bool {
+  claim before Corpus.save_sample(source, members, _) {
+    identical(source, corpus)
+      and outlook.biggest_sample(draw) is some(biggest)
+      and members == draw.members(biggest.documents)
+  }
+
+  claim before Corpus.save_parts(source, division, _, _) {
+    identical(source, corpus)
+      and outlook.biggest_sample(draw) is some(biggest)
+      and parts.cover(division, corpus.lengths.size)
+      and every part in division { parts.is_filled(part, corpus.lengths, biggest) }
+  }
+
+  // Whatever was asked for is saved, if there's a biggest sample.
+  claim if succeeds and outlook.biggest_sample(draw) is not none {
+    result
+      and (if request.sample is not none { Corpus.save_sample returned _ })
+      and (if request.parts is not none { Corpus.save_parts returned _ })
+  }
+
   if request.sample is none and request.parts is none { return true }
 
   biggest = outlook.biggest_sample(draw) else {
@@ -39,6 +59,9 @@ pub fn carry_out(request: Request, corpus: Corpus, draw: Draw, outlook: Outlook)
 
 // A line for each part that has more bytes than the biggest sample.
 fn warnings(division: [Part], biggest: Sample, extension: Str) -> Text {
+  claim report.oversized_part.calls.size == division.count(part => part.bytes > biggest.bytes)
+  claim before report.oversized_part(_, part) { part.bytes > biggest.bytes }
+
   var text = ""
   for index, part in division {
     if part.bytes > biggest.bytes {

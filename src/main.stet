@@ -8,7 +8,7 @@ import system
 import tasks
 import unix
 import ./corpus { Corpus }
-import ./destination
+import ./destination { Destination }
 import ./keep
 import ./meter
 import ./options { Options }
@@ -38,8 +38,8 @@ claim never uses files except [
   files.read,
   file_details.make_folder,
   Corpus.write_sample,
-  destination.Destination.save_file,
-  destination.Destination.save_folder,
+  Destination.save_file,
+  Destination.save_folder,
   file_trees.TreeWriter.add_file,
   survey.unlock_folders,
   io.remove_tree,
@@ -50,6 +50,25 @@ claim never uses files except [
 claim before survey.unlock_folders(unlocked) { file_details.make_folder(unlocked) returned _ }
 claim before io.remove_tree(removed, _) { file_details.make_folder(removed) returned _ }
 claim never uses Corpus.write_sample except [survey.measure_once]
+
+// A destination gets only the sample or the parts, and they go by the report that was printed.
+claim never uses Destination.save_file except [Destination.new, Corpus.save_sample]
+
+claim never uses Destination.save_folder except [
+  Destination.new,
+  Corpus.save_sample,
+  Corpus.save_parts,
+]
+
+claim never uses Corpus.save_sample except [keep.carry_out]
+claim never uses Corpus.save_parts except [keep.carry_out]
+
+claim before keep.carry_out(_, source, draw, outlook) {
+  last report.conclusion(reported, sampled) returned _
+    and identical(outlook, reported)
+    and identical(draw, sampled)
+    and draw.lengths == source.lengths
+}
 
 // A row is about the documents that have just been measured.
 claim before report.run_row(row) {

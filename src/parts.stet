@@ -43,6 +43,18 @@ pub fn divide(lengths: [Size], biggest: Sample) -> List<Part> {
   parts
 }
 
+pub proof fn each_document_is_in_one_part(parts: [Part], end: Int, position: Int) {
+  require cover(parts, end)
+  decreases parts.size
+
+  claim parts.count(part => part.start <= position < part.end)
+    == if 0 <= position < end { 1 } else { 0 }
+
+  if parts.last() is some(last) {
+    each_document_is_in_one_part(parts[..parts.size - 1], last.start, position)
+  }
+}
+
 // The first document is taken whatever its size, so one that's too big gets a part to itself.
 fn part_from(start: Size, lengths: [Size], biggest: Sample) -> Part {
   require start < lengths.size, biggest.documents >= 1
