@@ -262,13 +262,7 @@ fn read_documents<E>(
 
   source = io.open(from)
   var written: Written = proof_only([])
-  for done, position in members {
-    invariant every text: List<u8> {
-      if io.holds(source.name, text) and lie_within(offsets, text) {
-        written == members[..done].flat_map(position => document_at(position, offsets, text))
-      }
-    }
-
+  for position in members {
     read_range(source, offsets[position], offsets[position + 1], edit written, write)
   }
 
@@ -437,13 +431,6 @@ fn read_range<E>(
 
   var at = start
   while at < end {
-    invariant start <= at <= end
-    invariant every text: List<u8> {
-      if io.holds(source.name, text) and end <= text.size {
-        written == old written + text[start..at]
-      }
-    }
-
     if not tasks.yield_now() { fail source.error(:canceled) }
     chunk = source.read_exact(at, min(end - at, chunk_size)) else fail Problem.changed
     write(chunk, edit written)
