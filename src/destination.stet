@@ -49,6 +49,15 @@ pub fn Destination.check_apart_from(self, other: Destination) {
 
 // Creates a file of the bytes that `fill` adds.
 pub fn Destination.save_file<E>(self, fill: fn(fn([u8]) fails io.Error) fails E | io.Error) {
+  claim never uses files except [
+    files.read,
+    FileInfo.open_parent,
+    file_details.with_parent,
+    file_changes.save_many,
+    file_changes.SaveBatch.stage,
+    fill,
+  ]
+  claim before file_details.with_parent(path, _) { path == @path() }
   claim before file_changes.SaveBatch.stage(_, _, _, options, _) {
     Destination.check_place returned _ and options.overwrite == :nothing
   }
@@ -57,7 +66,7 @@ pub fn Destination.save_file<E>(self, fill: fn(fn([u8]) fails io.Error) fails E 
   options = file_changes.SaveOptions { mode: 0o666, overwrite: :nothing }
 
   // Only a batch can take a file a piece at a time, and also refuse to replace one.
-  file_details.with_parent("{@name}", (folder, name) => {
+  file_details.with_parent(@path(), (folder, name) => {
     file_changes.save_many((edit batch) => batch.stage(folder, name, options, fill))
   })
 }
@@ -74,26 +83,28 @@ const tree_options = system.TreeOptions {
 
 // Creates a folder of the files that `fill` adds.
 pub fn Destination.save_folder<E>(self, fill: fn(edit TreeWriter) fails E | error.Error) {
-  claim before file_trees.save_tree_with(_, options, _) {
+  claim never uses files except [files.read, FileInfo.open_parent, file_trees.save_tree_with, fill]
+  claim before file_trees.save_tree_with(path, options, _) {
     Destination.check_place returned _
+      and path == @path()
       and not (options.replace_target or options.allow_empty_target)
   }
 
   @check_place()
-  file_trees.save_tree_with("{@name}", tree_options, fill) catch error.Error(cause) {
-    fail io.error("{@name}", system.fs_error_of(cause) else :other)
+  file_trees.save_tree_with(@path(), tree_options, fill) catch error.Error(cause) {
+    fail io.error(@path(), system.fs_error_of(cause) else :other)
   }
 }
 
 // This is done for each save, since the runs take long, and a link may change meanwhile.
 fn Destination.check_place(self) {
-  if io.stat_no_follow("{@name}") is not none { fail @refusal(:exists) }
+  if io.stat_no_follow(@path()) is not none { fail @refusal(:exists) }
   if @location().starts_with(with_slash(@corpus)) { fail @refusal(:inside_corpus) }
 }
 
 // The absolute path that it will have, with no links.
 fn Destination.location(self) -> Text {
-  path: Path = "{@name}"
+  path = @path()
   last = system.decode_file_name((path.name() else fail @refusal(:no_folder)).bytes)
   folder = match FileInfo.open_parent(path, :read) {
     :ok(folder) => folder
@@ -106,6 +117,8 @@ fn Destination.location(self) -> Text {
     :failed(reason) => fail io.error(path, reason)
   }
 }
+
+fn Destination.path(self) -> Path { "{@name}" }
 
 fn with_slash(folder: Str) -> Text { "{folder.trim_suffix("/")}/" }
 
