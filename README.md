@@ -2,8 +2,8 @@
 
 Your script handles a hundred documents nicely. Will it handle two million? `willitfit` runs it on
 growing samples of the corpus, under time and memory limits, and fits curves to what it measures. It
-then forecasts the full run, and names the biggest sample that's likely to fit the machine. It runs
-on Linux.
+then forecasts the full run, and names the biggest sample that's likely to fit the machine. It can
+save that sample, or split the corpus into parts of that size. It runs on Linux.
 
 ## Trying it
 
@@ -61,11 +61,14 @@ Without it, the sample is the standard input. The command's output is discarded.
 | `--machine-memory SIZE` | The memory that the full run may use | what's free |
 | `--deadline TIME` | The time that the full run may take | no limit |
 | `--seed N` | Chooses the samples | 1 |
+| `--save-sample PATH` | Afterward, write the biggest sample that's likely to fit | |
+| `--split FOLDER` | Afterward, write the corpus in parts no bigger than that sample | |
 
 It exits with 0 after a forecast, whatever that says, or a run of the whole corpus. It exits with 1
-if the command failed or too few samples completed, and with 2 for a wrong option, or a corpus or
-sample that it can't read or write. Samples are copied to `$TMPDIR`, or else `/tmp`. If that's held
-in memory, name a disk.
+if the command failed or too few samples completed, or if it's asked to keep something and no sample
+is likely to fit. It exits with 2 for a wrong option, or a corpus, sample or destination that it
+can't read or write. Samples are copied to `$TMPDIR`, or else `/tmp`. If that's held in memory, name
+a disk.
 
 Only the command's own processes are measured and stopped. So the figures leave out the memory of a
 server that it hands work to, as `docker run` does. A mapped file counts as memory, as far as its
@@ -98,6 +101,32 @@ Steep growth can still hide in the noise of a slower script, which is at least 1
 then a range can be far too low. The same goes for growth that's steeper than cubic, and in quick
 samples, for growth that's steeper than the square, or a square that's larger than they allow for
 but doesn't yet stand out from the noise. So let the largest sample run for seconds.
+
+## Keeping what fits
+
+    out/willitfit --save-sample sample.txt --split parts corpus.txt ./parse {sample}
+
+Both options act after the report, even if the command failed, and run it no further.
+`--save-sample` writes the biggest sample just as the command would be given it. `--split` then
+writes the whole corpus as `part-1`, `part-2` and so on, with leading zeros where they're needed and
+the corpus's extension. Each part takes as many consecutive documents as it can, with no more
+documents and no more bytes than the biggest sample. A folder's sample and parts are folders.
+
+    Saved the sample to sample.txt.
+    Wrote 12 parts to parts.
+    Too big to be likely to fit: part-07.txt (3.1 MiB).
+    Running the parts one after another is likely to take at most 3.5 h.
+
+A document with more bytes than that sample gets a part to itself, and a line like the third. The
+time adds up the tops of the parts' ranges, and is left out if one has no top. `--deadline` applies
+to each part, and not to that total.
+
+A destination has to be a new name outside the corpus, in a folder that exists and can be written.
+That's checked before any run. It appears only when it's complete, and never replaces anything.
+
+**Parts are judged by their size, and aren't tried.** One whose documents are harder than most may
+still not fit. **A script that compares documents won't compare them across parts,** so its results
+on the parts may not add up to its result on the corpus.
 
 ## What's proved, and what's tested
 
@@ -164,14 +193,30 @@ where a proof stops.
 - *Taking the readings, handing them to that check, how often that's done, and that every process
   then dies are only tested.*
 
+**Every document is in exactly one part, and the parts are no bigger than the sample.**
+- The parts follow one another from the first document to the last. Each has as many as it can, with
+  no more documents or bytes than the biggest sample, unless it's a single document.
+- A single file's part is read from the start of its first document to the end of its last, and such
+  ranges add up to the file. A folder's parts have each of its files once, under the same name.
+- The saved sample is read as the command's samples are, from the biggest sample's documents.
+- *These suppose that the corpus doesn't change meanwhile. Getting the bytes that were read into the
+  destination is only tested. So are the order of the parts' names, printing a line for each
+  document that's too big, and adding up the time.*
+
+**A destination is complete or absent, and replaces nothing.**
+- Every save begins with a check of its place, and asks the library to replace nothing.
+- *The check itself is only tested. So is that the library keeps its word, when something turns up,
+  the disk fills, a signal comes or the power fails.*
+
 **The corpus is left alone, and samples are removed.**
-- The program writes files only for a sample, in a folder that it has just made. It removes only
-  such folders, and changes permissions only in them. Whether a run returns or fails, it then tries
-  to remove that folder.
+- Apart from saving a destination, the program writes files only for a sample, in a folder that it
+  has just made. It removes only such folders, and changes permissions only in them. Whether a run
+  returns or fails, it then tries to remove that folder.
 - *That the removal succeeds, and that a signal leads to it, are only tested. The tests send every
   signal that can be caught and would end the program. NOTES.md lists those that can't be caught,
   which may leave a sample behind. Nothing limits what the command itself writes.*
 
 The command line, the wording and rounding of the report, and passing a job and its measurement
 between the program's two processes are only tested. test/real_runs.py tries limits and signals on
-real processes, and slow/large_folder.sh interrupts a run on a sample of 700,000 files.
+real processes, and test/keeping.py tries destinations on a real disk. slow/large_folder.sh
+interrupts a run on a sample of 700,000 files, and slow/large_split.sh a split of as many.
