@@ -83,7 +83,8 @@
 - Each part in turn takes as many consecutive documents as it can. A folder's are in byte order of
   their names, and each subfolder is entered where its name comes.
 - A part's time is the top of the range for the smallest sample with at least its documents and its
-  bytes. Without a forecast there's no top, and so no line on time, even if the whole corpus was run.
+  bytes. Without a forecast there's no top, and so no line on time, even if the whole corpus was
+  run.
 - A destination is checked before any run, and again when it's written. The check makes a hidden
   file or folder beside it, and removes that.
 - A destination may end in a slash if it's to be a folder.

@@ -192,8 +192,16 @@ fn Corpus.add_part(self, part: Part, name: Str, edit tree: TreeWriter) {
       and offsets.get(part.end) == end
   }
 
-  claim before add_files(from, _, _, members, _, _) {
-    from == @path and members == range_list(part.start, part.end)
+  claim before add_files(from, listed, _, members, prefix, _) {
+    from == @path
+      and @layout is :folder(names)
+      and listed == names
+      and members == range_list(part.start, part.end)
+      and prefix == "{name}/"
+  }
+
+  claim if succeeds {
+    if @is_folder() { add_files returned _ } else { TreeWriter.add_file(name: name) returned _ }
   }
 
   match @layout {
@@ -379,6 +387,10 @@ fn add_files(
     members.get(TreeWriter.add_file.calls.size) is some(position)
       and names.get(position) is some(name)
       and added == "{prefix}{name}"
+  }
+
+  claim before read_file(_, name, _, _) {
+    members.get(TreeWriter.add_file.calls.size) is some(position) and names.get(position) == name
   }
 
   source = io.Folder.open_to_read(from)
