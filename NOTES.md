@@ -1,9 +1,12 @@
 # Notes
 
 ## Open questions about the spec
-- **Should the line on time be left out when a part is too big to be likely to fit?** It's printed
-  whenever every range has a top, as the ticket says. So it can count a part that's larger than a
-  sample on which the command failed, and that part may never finish.
+- **With `--csv`, is a row with a line break inside quotes one document?** The ticket calls the header
+  a line, and treats rows "just as lines are today". But a spreadsheet exports a text of several
+  lines as one row, and rule 2 forbids cutting it. So such a row is kept whole, and so is a header.
+- **Should a CSV file whose last quote is never closed be refused?** The ticket names no such
+  refusal. So that row runs to the end of the file, as it does for Python's `csv`, and any rows that
+  were meant to follow it aren't counted.
 
 ## Rules that must always hold
 1. Each sample contains every document from the smaller samples, and none twice.
@@ -20,14 +23,16 @@
 9. After a failure, I'm told that a sample fits only if one at least as big has completed. A run
    that a limit stopped isn't a failure.
 10. Every document is in exactly one part, whole. A file's parts, joined in name order, are that
-    file byte for byte.
+    file byte for byte. With `--csv`, that's with the header taken off every part but the first.
 11. No part has more documents or bytes than the biggest sample, unless it's one document and I'm
     told so.
 12. A destination is complete or absent, and nothing of mine is overwritten.
+13. With `--csv`, whatever my script is given, and whatever I keep, begins with the header, and has
+    it added only once.
 
 ## Other rules that a user would notice
-- In a folder, a document is a file. In a single file it's a line, a paragraph, or the lines from
-  one marker to the next, as the user chooses.
+- In a folder, a document is a file. In a single file it's a line, a paragraph, a CSV row, or the
+  lines from one marker to the next, as the user chooses.
 - A sample fits the machine if the top of its memory forecast is under the memory that's available
   when the program starts. Time counts only if the user gives a deadline.
 - A curve fits about as well as the best if its miss on the largest completed sample is within 10
@@ -37,6 +42,12 @@
   report counts. A sample keeps the subfolders and names of its files.
 - In a file, blank lines belong to the document before them. Text before the first `--starts-with`
   marker is a document like any other, so a header isn't in every sample.
+- With `--csv`, the header is the first row that isn't blank, with the blank lines around it and any
+  byte order mark. It's in no count of documents or bytes, but it does count toward the room that a
+  sample needs in the temporary folder. A later row that repeats it is a document like any other.
+- A row ends at the first newline outside quotes. A carriage return alone ends none. A quote opens
+  only at the start of a row, or straight after a comma, a semicolon or a tab, since spreadsheets
+  export with all three. Elsewhere it's text, as in `5" nail`. Inside quotes, `""` is one quote.
 - A file with a NUL in its first 4 KiB is refused, as compressed or UTF-16.
 - A sample's documents are in the corpus's order, and its name is `sample` with the corpus's
   extension.
@@ -84,7 +95,7 @@
   their names, and each subfolder is entered where its name comes.
 - A part's time is the top of the range for the smallest sample with at least its documents and its
   bytes. Without a forecast there's no top, and so no line on time, even if the whole corpus was
-  run.
+  run. Nor is there one if any part is too big to be likely to fit.
 - A destination is checked before any run, and again when it's written. The check makes a hidden
   file or folder beside it, and removes that.
 - A destination may end in a slash if it's to be a folder.
