@@ -114,12 +114,13 @@ documents and no more bytes than the biggest sample. A folder's sample and parts
 
     Saved the sample to sample.txt.
     Wrote 12 parts to parts.
-    Too big to be likely to fit: part-07.txt (3.1 MiB).
     Running the parts one after another is likely to take at most 3.5 h.
 
-A document with more bytes than that sample gets a part to itself, and a line like the third. The
-time adds up the tops of the parts' ranges, and is left out if one has no top. `--deadline` applies
-to each part, and not to that total.
+The time adds up the tops of the parts' ranges, and is left out if one has no top. `--deadline`
+applies to each part, and not to that total. A document with more bytes than the biggest sample gets
+a part to itself, which may never finish. So the time is left out then too, and the part is named:
+
+    Too big to be likely to fit: part-07.txt (3.1 MiB).
 
 A destination has to be a new name outside the corpus, in a folder that exists and can be written.
 That's checked before any run. It appears only when it's complete, and never replaces anything.

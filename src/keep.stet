@@ -25,6 +25,12 @@ pub fn carry_out(request: Request, corpus: Corpus, draw: Draw, outlook: Outlook)
       and every part in division { parts.is_filled(part, corpus.lengths, biggest) }
   }
 
+  // No total counts a part that may never finish.
+  claim before parts.total_time(division, _, _) {
+    outlook.biggest_sample(draw) is some(biggest)
+      and every part in division { part.bytes <= biggest.bytes }
+  }
+
   // Whatever was asked for is saved, if there's a biggest sample.
   claim if succeeds and outlook.biggest_sample(draw) is not none {
     result
@@ -47,11 +53,14 @@ pub fn carry_out(request: Request, corpus: Corpus, draw: Draw, outlook: Outlook)
   if request.parts is some(to) {
     division = parts.divide(corpus.lengths, biggest)
     corpus.save_parts(division, request.extension, to)
-    io.write_stdout(
-      report.wrote_parts(division.size, to.name)
-        + warnings(division, biggest, request.extension)
-        + report.time_for_parts(parts.total_time(division, outlook.time, draw))
-    )
+    var text = report.wrote_parts(division.size, to.name)
+    if division.any(part => part.bytes > biggest.bytes) {
+      text += warnings(division, biggest, request.extension)
+    } else {
+      text += report.time_for_parts(parts.total_time(division, outlook.time, draw))
+    }
+
+    io.write_stdout(text)
   }
 
   true

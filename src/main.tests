@@ -413,6 +413,23 @@ test "a document that's too big gets a part to itself, and is named" with scenar
   })
 }
 
+// The biggest sample has 800 B, and there's a forecast for every part.
+test "the parts' time is left out just when one is too big" with scenarios {
+  (length, last_line) = each(
+    (800, "Running the parts one after another is likely to take at most "),
+    (801, "Too big to be likely to fit: part-5.txt (801 B)."),
+  )
+
+  var lines = numbered_lines(1000)
+  lines[554] = "x".repeat(length - 1) + "\n"
+  with_tool(() => {
+    write_file("o.txt", lines.join(""))
+    report = run_command("--split out o.txt fragile \{sample}").stdout.lines()
+    expect report[report.size - 2] == "Wrote 8 parts to out."
+    expect report[report.size - 1].starts_with(last_line)
+  })
+}
+
 // The seven runs would take 1.35 s.
 test "both options write after a failure, and the parts' times are added up" with scenarios {
   lines = numbered_lines(1000)

@@ -89,6 +89,16 @@ def test_a_document_that_is_too_big_gets_a_part_to_itself():
     assert parts["part-12.txt"] == "".join(lines[95:])
 
 
+def test_there_is_no_line_on_time_if_a_part_is_too_big():
+    Path("o.txt").write_text("".join(NUMBERS[:554] + ["x" * 1999 + "\n"] + NUMBERS[555:]))
+    output = willitfit("--split", "out", "o.txt", "awk", "NR > 100 { exit 3 }", code=1)
+    assert after_report(output) == [
+        "80 documents (400 B).",
+        "Wrote 14 parts to out.",
+        "Too big to be likely to fit: part-08.txt (2.0 KiB).",
+    ]
+
+
 def test_a_corpus_that_fits_is_one_part():
     text = "\nThe cat sat.\nIt purred.\n\n\nA dog ran.\n\nThe end"
     Path("p.txt").write_text(text)
