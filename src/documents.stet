@@ -2,11 +2,20 @@
 import io
 import system
 import tasks
+import ./quotes
 
-pub type Split = lines | paragraphs | marker(Text)
+// `rows` are those of a CSV file, of which the header is the first.
+pub type Split = lines | paragraphs | marker(Text) | rows
+
+const byte_order_mark = "\u{feff}"
 
 spec fn is_whitespace(text: [u8]) -> Bool {
   every byte in text { byte is ' ' | '\t' | '\r' | '\n' | 0x0c }
+}
+
+// A CSV file's byte order mark is no part of its first line, which may be blank or open a quote.
+spec fn content(split: Split, text: [u8]) -> [u8] {
+  if split is :rows and appears_at(text, [0xef, 0xbb, 0xbf], 0) { text[3..] } else { text }
 }
 
 // The line that begins at `at`, with its newline if it has one.
@@ -25,17 +34,19 @@ spec fn follows_blank_line(text: [u8], at: Int) -> Bool {
 // Whether one document ends at `at`, and another begins.
 pub spec fn is_boundary(split: Split, text: [u8], at: Int) -> Bool {
   if not (0 < at < text.size and text[at - 1] == '\n') { return false }
-  if is_whitespace(text[..at]) { return false }
+  if is_whitespace(content(split, text[..at])) { return false }
   match split {
     :lines => not is_whitespace(line_from(text, at))
     :paragraphs => not is_whitespace(line_from(text, at)) and follows_blank_line(text, at)
     :marker(prefix) => appears_at(line_from(text, at), prefix, 0)
+    :rows =>
+      not is_whitespace(line_from(text, at)) and not quotes.is_left_open(content(split, text[..at]))
   }
 }
 
 // Whether `offsets` are 0, every boundary in order, and the end of the text.
 pub spec fn are_offsets(offsets: [Size], split: Split, text: [u8]) -> Bool {
-  if is_whitespace(text) { return offsets == [0] }
+  if is_whitespace(content(split, text)) { return offsets == [0] }
   offsets == [0] + boundaries(split, text, text.size) + [text.size]
 }
 
@@ -49,7 +60,7 @@ pub spec fn lie_within(offsets: [Size], text: [u8]) -> Bool {
 
 // Whatever the split, the documents hold each byte once, and no line is cut or left unended.
 pub proof fn nothing_is_lost_or_cut(offsets: [Size], split: Split, text: [u8]) {
-  require are_offsets(offsets, split, text), not is_whitespace(text)
+  require are_offsets(offsets, split, text), not is_whitespace(content(split, text))
 
   claim offsets.first() == 0 and offsets.last() is some(end) and end == text.size
   claim lie_within(offsets, text)
@@ -64,6 +75,7 @@ type Splitter {
   bytes_taken: Size = 0,
   has_text: Bool = false,
   follows_blank: Bool = true,
+  is_in_quotes: Bool = false,
 }
 
 // Whether the splitter has taken the first lines of `text`.
@@ -71,15 +83,19 @@ spec fn Splitter.has_read(self, text: [u8]) -> Bool {
   @bytes_taken <= text.size
     and (@bytes_taken == 0 or @bytes_taken == text.size or text[@bytes_taken - 1] == '\n')
     and @offsets == [0] + boundaries(@split, text, @bytes_taken)
-    and @has_text == not is_whitespace(text[..@bytes_taken])
+    and @has_text == not is_whitespace(content(@split, text[..@bytes_taken]))
     and @follows_blank == follows_blank_line(text, @bytes_taken)
+    and if @split is :rows {
+      @is_in_quotes == quotes.is_left_open(content(@split, text[..@bytes_taken]))
+    }
 }
 
-fn starts_document(split: Split, line: [u8], follows_blank: Bool) -> Bool {
-  match split {
+fn Splitter.starts_document(self, line: [u8]) -> Bool {
+  match @split {
     :lines => not is_blank(line)
-    :paragraphs => follows_blank and not is_blank(line)
+    :paragraphs => @follows_blank and not is_blank(line)
     :marker(prefix) => line.starts_with(prefix)
+    :rows => not @is_in_quotes and not is_blank(line)
   }
 }
 
@@ -109,11 +125,17 @@ fn Splitter.add_line(edit self, line: [u8]) {
   }
 
   // Blank lines at the top of the file have no document before them, so they join the first.
-  if @has_text and starts_document(@split, line, @follows_blank) { @offsets.push(@bytes_taken) }
+  if @has_text and @starts_document(line) { @offsets.push(@bytes_taken) }
+
+  may_have_mark = @split is :rows and @bytes_taken == 0
+  unmarked = if may_have_mark { line.strip_prefix(byte_order_mark) else line } else { line }
+  if @split is :rows {
+    @is_in_quotes = quotes.is_open_after(unmarked, @is_in_quotes)
+  }
 
   @bytes_taken += line.size
   @follows_blank = is_blank(line)
-  @has_text = @has_text or not @follows_blank
+  @has_text = @has_text or not is_blank(unmarked)
 }
 
 // Reads on until a whole line is buffered, and returns its size, which is 0 at the end of the file.

@@ -1,0 +1,67 @@
+import csv
+import system { FakeDisk }
+
+with Fs, Disk, FileInfo, FileControl = FakeDisk.new()
+
+fn rows_of(text: Str) -> List<Text> {
+  io.save("table.csv", text)
+  offsets = find_offsets(io.open("table.csv"), :rows)
+  List.filled_by(offsets.size - 1, i => text[offsets[i]..offsets[i + 1]])
+}
+
+test "a row is a line, with the blank lines after it" {
+  expect rows_of("\n \na,b\r\n\r\n,\n\"\"\nc") == ["\n \na,b\r\n\r\n", ",\n", "\"\"\n", "c"]
+}
+
+test "a line break inside quotes doesn't end a row" {
+  row = each(
+    "\"a\nb\",c\n",
+    "1,\"a\r\n\r\nb\"\r\n",
+    "1;\"a\nb\";\"c\nd\"\n",
+    "1\t\"\n\"\n",
+    "1,\"a \"\"b\"\"\n\"\"c\"\",\n\"\"\"\n",
+  )
+
+  expect rows_of("{row}{row}z") == [row, row, "z"]
+}
+
+test "a quote in the middle of a cell opens nothing" {
+  row = each("1,a 5\" nail\n", "1,5\"\"\"\n", "1,\"a\" 5\" nail\n", "1, \"a\n", "\u{feff}\"a\n")
+  expect rows_of("top\n{row}{row}z") == ["top\n", row, row, "z"]
+}
+
+test "a quote that's never closed runs to the end of the file" {
+  expect rows_of("a\n1,\"b\n2,c\n") == ["a\n", "1,\"b\n2,c\n"]
+}
+
+test "a byte order mark hides neither a quote nor a blank line" {
+  first = each("\u{feff}\"a\nb\",c\n", "\u{feff}\r\na\r\n")
+  expect rows_of("{first}z") == [first, "z"]
+  expect rows_of(each("\u{feff}", "\u{feff}\n")) == []
+}
+
+table Piece | text: Str {
+  word      | "a"
+  quote     | "\""
+  comma     | ","
+  semicolon | ";"
+  newline   | "\n"
+  gap       | "\r\n\r\n"
+}
+
+// As a spreadsheet writes it.
+fn exported(cell: [Piece]) -> Text {
+  text = cell.map(piece => piece.text).join("")
+  if not cell.is_empty() and cell.all(piece => piece is :word) { return text }
+  "\"{text.replace("\"", "\"\"")}\""
+}
+
+test "the rows of an export are found, whatever its cells hold" (
+  cells: List<(List<Piece>, List<Piece>)>,
+) {
+  separator: csv.Separator = each(',', ';', '\t')
+  ending = each("\n", "\r\n")
+  rows = cells.map(((left, right)) => "{exported(left)}{Char(separator)}{exported(right)}{ending}")
+  expect rows_of(rows.join("")) == rows
+  expect csv.rows(rows.join(""), separator).size == rows.size
+}
