@@ -22,6 +22,7 @@ pub type Corpus {
     :folder(names) => names.size == @lengths.size
   }
 
+// What comes before the first of the `offsets` is the header, which only a CSV file has.
 type Layout = one_file(stat: io.Stat, offsets: List<Size>) | folder(names: List<Text>)
 
 pub table Problem | message: LogLine {
@@ -36,10 +37,15 @@ pub fn Corpus.open(path: Path, split: Split?) -> Corpus {
   claim never uses files except [files.read]
   claim if succeeds { result.lengths.size >= 1 and result.path == path }
 
-  // A single file is divided at the boundaries of its documents, and nowhere else.
+  // A single file is divided at the boundaries of its documents, and nowhere else. A CSV file's
+  // first row is its header.
   claim every text: List<u8> {
     if succeeds and io.holds(path.display(), text) and result.layout is :one_file(_, offsets) {
-      documents.are_offsets(offsets, split else :lines, text)
+      if split is some(:rows) {
+        documents.are_offsets([0] + offsets, :rows, text)
+      } else {
+        documents.are_offsets(offsets, split else :lines, text)
+      }
     }
   }
 
@@ -63,7 +69,9 @@ fn open_file(path: Path, split: Split) -> Corpus {
     if start.has(0) { fail Problem.not_text }
   })
 
-  offsets = documents.find_offsets(file, split)
+  var offsets = documents.find_offsets(file, split)
+  if split is :rows and offsets.size > 1 { offsets.remove(0) }
+
   lengths =
     List.filled_by(offsets.size - 1, position => Size(offsets[position + 1] - offsets[position]))
   Corpus { path, lengths, layout: :one_file(stat, offsets) }
@@ -92,8 +100,12 @@ fn open_folder(path: Path) -> Corpus {
 
 pub fn Corpus.is_folder(self) -> Bool { @layout is :folder(_) }
 
-// Creates `to`, with copies of the documents at the positions `members`. They're copies and not
-// links, so that a command that edits its input can't harm the corpus.
+pub fn Corpus.header_bytes(self) -> Size {
+  if @layout is :one_file(_, offsets) { offsets[0] } else { 0 }
+}
+
+// Creates `to`, with any header and copies of the documents at the positions `members`. They're
+// copies and not links, so that a command that edits its input can't harm the corpus.
 pub fn Corpus.write_sample(self, members: [Int], to: Path) {
   // Only the file's last document may lack its newline, so it mustn't come before another.
   require members.is_sorted()
@@ -184,10 +196,11 @@ pub fn Corpus.save_parts(self, division: [Part], extension: Str, to: Destination
 }
 
 fn Corpus.add_part(self, part: Part, name: Str, edit tree: TreeWriter) {
-  // It's read from the start of its first document to the end of its last.
-  claim before read_span(from, _, start, end, _) {
+  // After the header, it's read from the start of its first document to the end of its last.
+  claim before read_span(from, _, header_end, start, end, _) {
     from == @path
       and @layout is :one_file(_, offsets)
+      and offsets.first() == header_end
       and offsets.get(part.start) == start
       and offsets.get(part.end) == end
   }
@@ -206,7 +219,7 @@ fn Corpus.add_part(self, part: Part, name: Str, edit tree: TreeWriter) {
 
   match @layout {
     :one_file(stat, offsets) => tree.add_file(name, output => {
-      _ = read_span(@path, stat, offsets[part.start], offsets[part.end], output)
+      _ = read_span(@path, stat, offsets[0], offsets[part.start], offsets[part.end], output)
     })
     :folder(names) => {
       members = List.filled_by(part.documents(), n => part.start + n)
@@ -217,6 +230,8 @@ fn Corpus.add_part(self, part: Part, name: Str, edit tree: TreeWriter) {
 
 // All that has been added to a file of the sample. Only proofs can read it.
 type Written = ProofOnly<List<u8>>
+
+spec fn header_of(offsets: [Size], text: [u8]) -> [u8] { text.first_items(offsets.first() else 0) }
 
 spec fn document_at(position: Int, offsets: [Size], text: [u8]) -> [u8] {
   start = offsets.get(position) else 0
@@ -231,11 +246,13 @@ fn copy_ranges(
   members: [Int],
   to: Path,
 ) -> Written {
-  // The sample is the chosen documents, each of them whole, and nothing else.
+  // The sample is the header, the chosen documents, each of them whole, and nothing else.
   claim never uses files except [files.read, io.create_new, file_changes.write_from, add]
   claim every text: List<u8> {
     if succeeds and io.holds(from.display(), text) and lie_within(offsets, text) {
-      result == members.flat_map(position => document_at(position, offsets, text))
+      result
+        == header_of(offsets, text)
+          + members.flat_map(position => document_at(position, offsets, text))
     }
   }
 
@@ -253,7 +270,7 @@ fn copy_ranges(
   written
 }
 
-// Gives `write` the chosen documents of a single file.
+// Gives `write` the header and the chosen documents of a single file.
 fn read_documents<E>(
   from: Path,
   expected: io.Stat,
@@ -264,12 +281,15 @@ fn read_documents<E>(
   claim never uses files except [files.read, write]
   claim every text: List<u8> {
     if succeeds and io.holds(from.display(), text) and lie_within(offsets, text) {
-      result == members.flat_map(position => document_at(position, offsets, text))
+      result
+        == header_of(offsets, text)
+          + members.flat_map(position => document_at(position, offsets, text))
     }
   }
 
   source = io.open(from)
   var written: Written = proof_only([])
+  read_range(source, 0, offsets[0], edit written, write)
   for position in members {
     read_range(source, offsets[position], offsets[position + 1], edit written, write)
   }
@@ -279,25 +299,31 @@ fn read_documents<E>(
   written
 }
 
-// Gives `output` consecutive documents of a single file, which is much quicker than one at a time.
+// Gives `output` the header and consecutive documents of a single file, which is much quicker than
+// one at a time.
 fn read_span<E>(
   from: Path,
   expected: io.Stat,
+  header_end: Size,
   start: Size,
   end: Size,
   output: fn([u8]) fails E,
 ) -> Written {
-  require start <= end
+  require header_end <= start <= end
 
   claim never uses files except [files.read, output]
   claim every text: List<u8> {
     if succeeds and io.holds(from.display(), text) and end <= text.size {
-      result == text[start..end]
+      result == text[..header_end] + text[start..end]
     }
   }
 
   source = io.open(from)
   var written: Written = proof_only([])
+  read_range(source, 0, header_end, edit written, (chunk, edit so_far) => {
+    pass_on(chunk, edit so_far, output)
+  })
+
   read_range(source, start, end, edit written, (chunk, edit so_far) => {
     pass_on(chunk, edit so_far, output)
   })
@@ -306,13 +332,15 @@ fn read_span<E>(
   written
 }
 
-// Parts that cover the documents are, one after another, the text up to where the last one ends.
+// With the header once, parts that cover the documents are, one after another, the text up to where
+// the last one ends.
 pub proof fn parts_add_up(division: [Part], offsets: [Size], text: [u8], end: Int) {
-  require parts.cover(division, end), 0 <= end < offsets.size, offsets[0] == 0
+  require parts.cover(division, end), 0 <= end < offsets.size
   require offsets.is_sorted(), offsets[end] <= text.size
   decreases division.size
 
-  claim division.flat_map(part => text_of(part, offsets, text)) == text[..offsets[end]]
+  claim header_of(offsets, text) + division.flat_map(part => text_of(part, offsets, text))
+    == text[..offsets[end]]
 
   if division.last() is some(last) {
     parts_add_up(division[..division.size - 1], offsets, text, last.start)

@@ -224,6 +224,51 @@ test "a corpus that has changed isn't split, even if it has only gained a file" 
   expect io.list_names(".") == ["corpus", "texts"]
 }
 
+test "a CSV file's header is no document, and begins every sample" {
+  header = each("id,text\n", "\n \nid,text\r\n\r\n", "\u{feff}\nid,text\n", "id,\"the\ntext\"\n")
+  rows = ["1,\"a\nb\"\n\n", "id,text\n", "3,c"]
+  corpus = open_text(header + rows.join(""), :rows)
+  expect corpus.lengths == [9, 8, 3] and corpus.header_bytes() == header.size
+
+  members: List<Int> = each([0], [1], [2], [0, 2], [0, 1, 2])
+  expected = header + members.map(i => rows[i]).join("")
+  expect sample_text(corpus, members) == expected
+
+  corpus.save_sample(members, Destination.new("kept", :file, "corpus"))
+  expect io.read_text("kept") == expected
+}
+
+test "a header may be longer than any buffer" {
+  long = "x".repeat(300_000) + "\n"
+  expect documents_of("{long}a\nb\n", :rows) == ["{long}a\n", "{long}b\n"]
+}
+
+test "a CSV file needs a row after its header" {
+  text = each("", "\n", "\u{feff}", "id,text", "\nid,text\n\n \n", "id,\"text\n1,a\n")
+  expect open_text(text, :rows) fails Problem.empty
+}
+
+table Row  | text: Str {
+  plain    | "1,a\n"
+  spaced   | "2,b\r\n\r\n"
+  broken   | "3,\"c\n\nd\"\n"
+  repeated | "id,text\n"
+}
+
+test "each part of a CSV file is the header and its rows, and only the rows count" (
+  others: List<Row>,
+  documents: Few,
+  bytes: Few,
+) {
+  header = "\u{feff}id,text\n\n"
+  rows = others.map(row => "{row.text}") + ["4,e"]
+  split_up(open_text(header + rows.join(""), :rows), documents, 3 * bytes)
+
+  division = parts.divide(rows.map(row => Size(row.size)), Sample { documents, bytes: 3 * bytes })
+  expect sampled_files("parts").map(file => file.1)
+    == division.map(part => header + rows[part.start..part.end].join(""))
+}
+
 test "links are left out, and counted" {
   make_folder_corpus()
   file_details.make_symlink("a.txt", "texts/link.txt")

@@ -55,7 +55,8 @@ spec fn boundaries(split: Split, text: [u8], end: Int) -> [Int] {
 }
 
 pub spec fn lie_within(offsets: [Size], text: [u8]) -> Bool {
-  every i in 1..offsets.size { offsets[i - 1] < offsets[i] <= text.size }
+  (offsets.first() else 0) <= text.size
+    and every i in 1..offsets.size { offsets[i - 1] < offsets[i] <= text.size }
 }
 
 // Whatever the split, the documents hold each byte once, and no line is cut or left unended.
