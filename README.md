@@ -54,6 +54,7 @@ Without it, the sample is the standard input. The command's output is discarded.
 |-|-|-|
 | `--paragraphs` | Blank lines separate the documents in the file | |
 | `--starts-with TEXT` | A document begins at each line that starts so, as with `'# newdoc'` | |
+| `--csv` | A document is a row, and every sample and part begins with the file's header | |
 | `--time-limit TIME` | Stop a run after this long | `60s` |
 | `--memory-limit SIZE` | Stop a run that uses more, such as `2G` | half of what's free |
 | `--smallest N` | Documents in the first sample | up to 10 |
@@ -73,6 +74,20 @@ a disk.
 Only the command's own processes are measured and stopped. So the figures leave out the memory of a
 server that it hands work to, as `docker run` does. A mapped file counts as memory, as far as its
 pages have been loaded. An unmapped one that's held in RAM, as in /dev/shm or a memfd, doesn't.
+
+## CSV files
+
+    out/willitfit --csv export.csv ./parse {sample}
+
+With `--csv`, the first row that isn't blank is the header, along with any blank lines around it.
+Each row after it is one document, even if it has line breaks inside quotes. The cells may be
+separated by commas, semicolons or tabs. Every sample, the saved sample and every part begins with
+the header, exactly as it is in the file. It's in no count of documents or bytes, so those files are
+bigger than the report says by its size. To join the parts again, take the header off all but the
+first.
+
+A file with only a header is refused, and so is `--csv` with a folder, `--paragraphs` or
+`--starts-with`. Without the option, a file is read by lines even if its name ends in .csv.
 
 ## Reading the report
 

@@ -505,6 +505,54 @@ test "nothing is written if no sample is likely to fit" with scenarios {
   })
 }
 
+test "with --csv, every run is given the header once, and its row doesn't count it" with scenarios {
+  rows = List.filled_by(40, n => "{n},\"{"x".repeat(n % 9)}\nmore\"\n")
+  with_tool(() => {
+    write_file("t.csv", "id,text\n" + rows.join(""))
+    report = run_command("--csv t.csv keep \{sample}").stdout
+    expect report.starts_with("The corpus has 40 documents ({rows.join("").size} B).\n")
+    printed = report.lines()[4..9].map(row => row.words().list()[..3].join(" "))
+
+    kept = (scenarios.read_file("/tmp/kept") else "").trim_suffix("=\n").split_text("=\n").list()
+    expect kept.size == 15
+    for number, sample in kept {
+      members = rows.filter(row => sample.contains("\n{row}"))
+      expect sample == "id,text\n" + members.join("")
+      expect printed[number / 3] == "{members.size} {members.join("").size} B"
+    }
+  })
+}
+
+test "a header that's bigger than the sample makes no part smaller, or too big" with scenarios {
+  header = "name,".repeat(100) + "\n"
+  var rows = numbered_lines(21)
+  rows[10] = "x".repeat(50) + "\n"
+  expect not Draw.new(List.filled(21, Size(1)), 1).members(5).has(10)  // It isn't in the sample.
+
+  with_tool(() => {
+    write_file("t.csv", header + rows.join(""))
+    result = run_command("--csv --split out --smallest 5 --largest 5 t.csv tally \{sample}")
+    expect result.stdout.ends_with("""
+      Biggest sample likely to fit: 5 documents (25 B).
+      Wrote 5 parts to out.
+      Too big to be likely to fit: part-3.csv (51 B).
+
+      """)
+    for index, part in [rows[..5], rows[5..10], rows[10..11], rows[11..16], rows[16..]] {
+      expect scenarios.read_file("out/part-{index + 1}.csv") == header + part.join("")
+    }
+  })
+}
+
+test "a header takes room in the temporary folder" with scenarios {
+  with_tool(() => {
+    write_file("t.csv", "name,".repeat(6000) + "\n1\n")
+    scenarios.main_host().edit_disk((edit disk) => { disk.free_bytes = 40_000 })
+    expect run_command("--csv t.csv tally \{sample}").stdout
+      .contains("no room for 1 document (2 B)")
+  })
+}
+
 fn refusal(arguments: Str) -> Text {
   result = run_command(arguments)
   expect result.exit_code == 2 and result.stdout == ""
@@ -560,6 +608,16 @@ test "mistakes are explained before anything runs" with scenarios {
     expect refusal("--time-limit 0s news.txt wc").contains("above zero")
     expect refusal("empty.txt wc") == "willitfit: the corpus has no documents\n"
     expect refusal("nowhere wc") == "willitfit: \"nowhere\": no such file or folder\n"
+  })
+}
+
+test "--csv is refused with another way to divide the corpus, or with no rows" with scenarios {
+  with_tool(() => {
+    write_file("h.csv", "id,text\n\n")
+    expect refusal("--csv h.csv wc") == "willitfit: the corpus has no documents\n"
+    expect refusal("--csv texts ls \{sample}").contains("in a folder each file is one document")
+    expect refusal("--csv {each("--paragraphs", "--starts-with a")} news.txt wc")
+      .contains("--csv can't be given with --paragraphs or --starts-with")
   })
 }
 

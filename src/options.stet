@@ -18,8 +18,10 @@ import ./verdict { Capacity }
 pub data Options {
   corpus: cli.File,
   command: cli.Rest,
-  paragraphs: Bool,  // in a single file, a document is a paragraph and not a line
+  paragraphs: Bool,      // in a single file, a document is a paragraph and not a line
   starts_with: Marker?,  // in a single file, a document begins at each line that starts with this
+  // in a single file, a document is a CSV row, and every sample and part begins with the header
+  csv: Bool,
   time_limit: TimeSpan = 60s,  // stop a run after this long
   // stop a run that uses more, such as 2G (half of what's free by default)
   memory_limit: ByteCount?,
@@ -30,7 +32,11 @@ pub data Options {
   seed: Int = 1,  // chooses the samples
   save_sample: cli.File?,  // afterward, write the biggest sample that's likely to fit here
   parts_folder: cli.File?,  // afterward, write the corpus here, in parts no bigger than that sample
-} where not (paragraphs and starts_with is not none), "give --paragraphs or --starts-with, not both"
+}
+  where not (paragraphs and starts_with is not none),
+    "give --paragraphs or --starts-with, not both",
+    not (csv and (paragraphs or starts_with is not none)),
+    "--csv can't be given with --paragraphs or --starts-with"
 
 pub Options is cli.Cli {
   corpus as "CORPUS"
@@ -68,6 +74,7 @@ pub table Mistake | message: LogLine {
 }
 
 pub fn Options.split(self) -> Split? {
+  if @csv { return :rows }
   if @starts_with is some(marker) { return :marker(marker) }
   if @paragraphs { :paragraphs } else { none }
 }

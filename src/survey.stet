@@ -72,7 +72,7 @@ pub fn conduct(corpus: Corpus, draw: Draw, plan: Plan, on_run: fn(Run)) -> Surve
   var survey = Survey {}
   for size in plan.sizes {
     sample = draw.sample(size)
-    if not has_room(sample, corpus.is_folder()) { return Survey { ..survey, no_room_for: sample } }
+    if not has_room(sample, corpus) { return Survey { ..survey, no_room_for: sample } }
 
     measurement = measure_repeatedly(corpus, draw.members(size), plan)
     run = Run {
@@ -92,7 +92,7 @@ pub fn conduct(corpus: Corpus, draw: Draw, plan: Plan, on_run: fn(Run)) -> Surve
 }
 
 // A sample may take half of what's free, so that the command and other programs can still write.
-fn has_room(sample: Sample, is_folder: Bool) -> Bool {
+fn has_room(sample: Sample, corpus: Corpus) -> Bool {
   place = io.temp_folder()
   space = match FileInfo.disk_space(place) {
     :ok(space) => space
@@ -100,8 +100,9 @@ fn has_room(sample: Sample, is_folder: Bool) -> Bool {
   }
 
   // A file system that doesn't count its bytes or its files gives a total of 0.
-  files = if is_folder { sample.documents } else { 1 }
-  (space.total == 0 or sample.bytes + files * 4096 <= space.available / 2)
+  files = if corpus.is_folder() { sample.documents } else { 1 }
+  bytes = corpus.header_bytes() + sample.bytes
+  (space.total == 0 or bytes + files * 4096 <= space.available / 2)
     and (space.files == 0 or files <= space.files_free / 2)
 }
 
