@@ -1,11 +1,15 @@
 #!/usr/bin/env python3
-"""Runs the built program with --save-sample and --split, on a real disk and with real signals."""
+"""Tries --save-sample, --split and --csv in the built program, with a real disk and real signals."""
+import csv
 import ctypes
+import io
 import os
+import random
 import re
 import resource
 import signal
 import subprocess
+import sys
 import time
 from pathlib import Path
 
@@ -105,6 +109,82 @@ def test_a_corpus_that_fits_is_one_part():
     output = willitfit("--paragraphs", "--split", "one", "p.txt", "wc", code=0)
     assert after_report(output)[1:] == ["Wrote 1 part to one."]
     assert files_in("one") == {"part-1.txt": text}
+
+
+def cats(count):
+    return "id,text\n" + "".join(f"{n:03},cat\n" for n in range(1, count + 1))
+
+
+def test_every_sample_of_a_csv_file_has_the_header_once():
+    Path("t.csv").write_text(cats(400))
+    output = willitfit("--csv", "t.csv", "awk", '(NR == 1) != ($0 == "id,text") { exit 3 }', code=0)
+    assert output.startswith("The corpus has 400 documents (3.1 KiB).\n")
+    rows = [line.split() for line in output.split("\n\n")[1].splitlines()[1:]]
+    assert [row[:3] for row in rows] == [[str(n), str(8 * n), "B"] for n in [6, 12, 24, 48, 100]]
+
+
+def test_what_is_kept_of_a_csv_file_begins_with_the_header():
+    Path("s.csv").write_text(cats(25))
+    options = ["--csv", "--smallest", "10", "--largest", "20", "--save-sample", "keep.csv"]
+    output = willitfit(*options, "--split", "parts", "s.csv", "awk", "NR > 11 { exit 3 }", code=1)
+    assert after_report(output) == [
+        "10 documents (80 B).",
+        "Saved the sample to keep.csv.",
+        "Wrote 3 parts to parts.",
+    ]
+    header, *rows = cats(25).splitlines(keepends=True)
+    first, *kept = Path("keep.csv").read_text().splitlines(keepends=True)
+    assert first == header and len(kept) == 10 and kept == [row for row in rows if row in kept]
+    parts = {f"part-{n + 1}.csv": header + "".join(rows[10 * n :][:10]) for n in range(3)}
+    assert files_in("parts") == parts
+
+    output = willitfit("--smallest", "26", "s.csv", "cmp", "{sample}", "s.csv", code=0)
+    assert output.startswith("The corpus has 26 documents")
+
+
+def test_a_sample_of_every_row_is_the_csv_file():
+    Path("w.csv").write_bytes(b"\xef\xbb\xbfid,text\r\n\r\n1,cat\r\n2,dog\r\n3,owl")
+    output = willitfit("--csv", "--smallest", "3", "w.csv", "cmp", "{sample}", "w.csv", code=0)
+    assert output.startswith("The corpus has 3 documents (19 B).\n")
+
+
+def test_csv_is_refused_before_any_run():
+    Path("h.csv").write_text("id,text\n\n")
+    command = ["touch", "ran", "{sample}"]
+    willitfit("--csv", "h.csv", *command, code=2, error="documents")
+    willitfit("--csv", "--paragraphs", "n.txt", *command, code=2, error="paragraphs")
+    willitfit("--csv", "texts", *command, code=2, error="folder")
+    assert new_names() == ["h.csv"]
+
+
+def test_rows_are_the_ones_that_python_reads():
+    def rows_in(text, separator):
+        return [row for row in csv.reader(io.StringIO(text), delimiter=separator) if row]
+
+    # A quote is as likely to be stray as to open a cell.
+    chance = random.Random(1)
+    for number, separator in enumerate(",;\t"):
+        pieces = ["a", "a", '"', '"', f"a{separator}", "\n", "\r\n"]
+        text = f'id{separator}"the\ntext"\n' + "".join(chance.choices(pieces, k=3000))
+        Path("q.csv").write_bytes(text.encode())
+        header, *rows = rows_in(text, separator)
+
+        options = ["--csv", "--smallest", "1", "--largest", "1", "--split", f"out{number}"]
+        willitfit(*options, "q.csv", "true", code=1)
+        parts = [path.read_bytes().decode() for path in sorted(Path(f"out{number}").iterdir())]
+        assert [rows_in(part, separator) for part in parts] == [[header, row] for row in rows]
+
+
+def test_a_script_reads_two_million_rows_by_column_name():
+    Path("big.csv").write_text("id,text\n" + '1,"one\n""two"""\n' * 2_000_000)
+    script = """import csv, sys
+assert {row["text"] for row in csv.DictReader(sys.stdin)} == {'one\\n"two"'}"""
+    options = ["--csv", "--smallest", "1000", "--largest", "8000", "--split", "parts", "big.csv"]
+    output = willitfit(*options, sys.executable, "-c", script, code=0)
+    assert output.startswith("The corpus has 2,000,000 documents (30.5 MiB).\n")
+    first, *others = (text for _, text in sorted(files_in("parts").items()))
+    assert all(text.startswith("id,text\n1,") for text in others)
+    assert first + "".join(text[8:] for text in others) == Path("big.csv").read_text()
 
 
 def test_the_parts_of_a_folder_are_folders():
