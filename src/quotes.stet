@@ -40,10 +40,6 @@ spec fn place_after(text: [u8]) -> Place {
   if is_left_open(text + ['"']) { :may_open } else { :bare }
 }
 
-proof fn next_follows_the_quotes(text: [u8], byte: u8) {
-  claim place_after(text + [byte]) == next(place_after(text), byte)
-}
-
 table next(place: Place, byte: u8) -> Place {
   :quoted   | '"'                        => :may_open
   :quoted   | _                          => :quoted
@@ -66,12 +62,6 @@ pub fn is_open_after(line: [u8], was_open: Bool) -> Bool {
       if ends_line(before) and was_open == is_left_open(before) {
         place == place_after(before + line[..at])
       }
-    }
-
-    prove every before: List<u8> {
-      place_after(before + line[..at + 1]) == next(place_after(before + line[..at]), byte)
-    } by {
-      next_follows_the_quotes(before + line[..at], byte)
     }
 
     place = next(place, byte)
