@@ -1,9 +1,10 @@
 # Notes
 
 ## Open questions about the spec
-- **With `--csv`, is a row with a line break inside quotes one document?** The ticket calls the header
-  a line, and treats rows "just as lines are today". But a spreadsheet exports a text of several
-  lines as one row, and rule 2 forbids cutting it. So such a row is kept whole, and so is a header.
+- **With `--csv`, is a row with a line break inside quotes one document?** The ticket calls the
+  header a line, and treats rows "just as lines are today". But a spreadsheet exports a text of
+  several lines as one row, and rule 2 forbids cutting it. So such a row is kept whole, and so is
+  such a header.
 - **Should a CSV file whose last quote is never closed be refused?** The ticket names no such
   refusal. So that row runs to the end of the file, as it does for Python's `csv`, and any rows that
   were meant to follow it aren't counted.

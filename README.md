@@ -150,12 +150,16 @@ Each of these is proved for every input, unless the program panics first. The wo
 where a proof stops.
 
 **No document is cut.**
-- A single file is divided wherever a line, a paragraph or a marked document begins, and nowhere
-  else. Each byte is in exactly one document.
-- What's written for a sample is the chosen documents, whole, in order, and nothing else. For a
-  folder, it's the whole of each chosen file, under the same name.
-- *Both suppose that the corpus doesn't change meanwhile. Noticing a change, listing a folder's
-  files, and getting the written bytes onto the disk are only tested.*
+- A single file is divided wherever a line, a paragraph, a marked document or a CSV row begins, and
+  nowhere else. A CSV file's first row is its header, and no other file has one. Each byte is in the
+  header or in exactly one document.
+- No row ends inside a cell that's quoted as a spreadsheet does it, whatever the cell holds.
+- What's written for a sample is any header, once, then the chosen documents, whole, in order, and
+  nothing else. For a folder, it's the whole of each chosen file, under the same name.
+- A document's size is that of its own bytes, without the header.
+- *These suppose that the corpus doesn't change meanwhile. Noticing a change, listing a folder's
+  files, and getting the written bytes onto the disk are only tested. So is that the rows are the
+  ones that Python's `csv` reads.*
 
 **Samples are nested.**
 - The documents chosen for a sample include those of every smaller sample, and none twice.
@@ -212,8 +216,10 @@ where a proof stops.
 **Every document is in exactly one part, and the parts are no bigger than the sample.**
 - The parts follow one another from the first document to the last. Each has as many as it can, with
   no more documents or bytes than the biggest sample, unless it's a single document.
-- A single file's part is read from the start of its first document to the end of its last, and such
-  ranges add up to the file. A folder's parts have each of its files once, under the same name.
+- A single file's part is read as any header, and then from the start of its first document to the
+  end of its last. With the header once, such ranges add up to the file. A folder's parts have each
+  of its files once, under the same name.
+- The parts' times are added up only if none has more bytes than the biggest sample.
 - The saved sample is read as the command's samples are, from the biggest sample's documents.
 - *These suppose that the corpus doesn't change meanwhile. Getting the bytes that were read into the
   destination is only tested. So are the order of the parts' names, printing a line for each
@@ -234,5 +240,6 @@ where a proof stops.
 
 The command line, the wording and rounding of the report, and passing a job and its measurement
 between the program's two processes are only tested. test/real_runs.py tries limits and signals on
-real processes, and test/keeping.py tries destinations on a real disk. slow/large_folder.sh
-interrupts a run on a sample of 700,000 files, and slow/large_split.sh a split of as many.
+real processes, and test/keeping.py tries destinations and CSV files on a real disk.
+slow/large_folder.sh interrupts a run on a sample of 700,000 files, and slow/large_split.sh a split
+of as many.
