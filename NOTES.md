@@ -85,6 +85,8 @@
 - Sizes are powers of 1,024, so `2G` is 2 GiB.
 - A signal that would end the program first stops the command and removes its sample, and a second
   Ctrl-C doesn't hurry that. A signal that was ignored when the program started stays ignored.
+- The program then ends by that signal. After SIGXCPU it may exit with 152 instead, which looks the
+  same in a shell.
 - The signals that can't be caught are SIGKILL, those of a crash (ABRT, SEGV, BUS, ILL, FPE, TRAP,
   SYS and STKFLT), and 32 and 33, which the C library reserves. They kill the command too, but its
   sample stays, in a folder named `willitfit-` and a number. No second process is kept to remove it.

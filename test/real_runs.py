@@ -201,7 +201,11 @@ def test_a_signal_stops_the_command_and_removes_its_sample():
     for number in [*(signal.Signals["SIG" + name] for name in names), *real_time]:
         tool = start_and_wait_for_command("sleep 100", lambda: signal.signal(number, signal.SIG_DFL))
         tool.send_signal(number)
-        assert tool.wait() == -number, number
+
+        # The runtime ends by raising the signal again. Now and then its other thread takes a
+        # SIGXCPU first, and it falls back on the code that a shell shows for that signal.
+        code = tool.wait()
+        assert code == -number or (number, code) == (signal.SIGXCPU, 152), (number, code)
         assert_gone("pids")
         assert not list(SCRATCH.iterdir()), number
 
