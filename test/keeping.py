@@ -1,5 +1,5 @@
 #!/usr/bin/env python3
-"""Tries --save-sample, --split and --csv in the built program, with a real disk and real signals."""
+"""Runs the built program with --save-sample, --split and --csv, on a real disk and with signals."""
 import csv
 import ctypes
 import io
