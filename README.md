@@ -147,19 +147,23 @@ on the parts may not add up to its result on the corpus.
 ## What's proved, and what's tested
 
 Each of these is proved for every input, unless the program panics first. The words in italics say
-where a proof stops.
+where a proof stops. REVIEWS.md has the known bugs.
 
 **No document is cut.**
 - A single file is divided wherever a line, a paragraph, a marked document or a CSV row begins, and
   nowhere else. A CSV file's first row is its header, and no other file has one. Each byte is in the
   header or in exactly one document.
-- No row ends inside a cell that's quoted as a spreadsheet does it, whatever the cell holds.
+- No row ends inside a cell that's quoted as a spreadsheet does it, whatever the cell holds, unless
+  an earlier quote was mistaken for the start of a quoted cell.
 - What's written for a sample is any header, once, then the chosen documents, whole, in order, and
   nothing else. For a folder, it's the whole of each chosen file, under the same name.
 - A document's size is that of its own bytes, without the header.
-- *These suppose that the corpus doesn't change meanwhile. Noticing a change, listing a folder's
-  files, and getting the written bytes onto the disk are only tested. So is that the rows are the
-  ones that Python's `csv` reads.*
+- *The rows aren't proved to be the ones that your script reads. A quote is taken to open a cell
+  after any comma, semicolon or tab, whichever of them the file uses. So `said "hello," and left` in
+  a file of tabs runs rows together, and can cut a later one. For files with no such quote, it's
+  tested that the rows are the ones that Python's `csv` reads.*
+- *These rules, and those on parts, suppose that the corpus doesn't change meanwhile. Noticing a
+  change, listing a folder's files, and getting the written bytes onto the disk are only tested.*
 
 **Samples are nested.**
 - The documents chosen for a sample include those of every smaller sample, and none twice.
@@ -183,8 +187,10 @@ where a proof stops.
   the range is no wider than those curves, their room for error and the allowance for unseen growth
   make it. Otherwise it has no upper end.
 - *The fitting itself is only tested. So is how often a range holds the truth: at least 9 times in
-  10, for six kinds of simulated growth with 3% noise, at 16 times the largest sample. That the
-  room for error is never negative is checked on every call.*
+  10, for six kinds of simulated growth with 3% noise, at 16 times the largest sample. Those
+  documents all have the same length. If a sampled document holds most of the text, and your script
+  has a cost for each document, the range can be far too low.*
+- *That the room for error is never negative is checked on every call.*
 
 **Quick samples leave room for steep growth.**
 - From quick samples, a range has no upper end, or its top is above its low end by at least 10 ms or
@@ -217,13 +223,14 @@ where a proof stops.
 - The parts follow one another from the first document to the last. Each has as many as it can, with
   no more documents or bytes than the biggest sample, unless it's a single document.
 - A single file's part is read as any header, and then from the start of its first document to the
-  end of its last. With the header once, such ranges add up to the file. A folder's parts have each
-  of its files once, under the same name.
+  end of its last. With the header once, those bytes add up to the file.
+- A folder's parts have each of its documents once, under the same name. Hidden files and folders,
+  links and special files aren't documents, so they're in no part.
 - The parts' times are added up only if none has more bytes than the biggest sample.
 - The saved sample is read as the command's samples are, from the biggest sample's documents.
-- *These suppose that the corpus doesn't change meanwhile. Getting the bytes that were read into the
-  destination is only tested. So are the order of the parts' names, printing a line for each
-  document that's too big, and adding up the time.*
+- *The proofs say which bytes are read for a part or the saved sample. That the reading is done, and
+  that the bytes reach the destination, are only tested. So are the order of the parts' names,
+  printing a line for each document that's too big, and adding up the time.*
 
 **A destination is complete or absent, and replaces nothing.**
 - Every save begins with a check of its place, and asks the library to replace nothing.
@@ -238,8 +245,10 @@ where a proof stops.
   signal that can be caught and would end the program. NOTES.md lists those that can't be caught,
   which may leave a sample behind. Nothing limits what the command itself writes.*
 
-The command line, the wording and rounding of the report, and passing a job and its measurement
-between the program's two processes are only tested. test/real_runs.py tries limits and signals on
-real processes, and test/keeping.py tries destinations and CSV files on a real disk.
-slow/large_folder.sh interrupts a run on a sample of 700,000 files, and slow/large_split.sh a split
-of as many.
+Three jobs around these rules are only tested: reading the command line, passing a job and its
+measurement between the program's two processes, and printing the report. So it isn't proved that
+the report shows the ranges and the verdict that were worked out.
+
+test/real_runs.py tries limits and signals on real processes, and test/keeping.py tries destinations
+and CSV files on a real disk. slow/large_folder.sh interrupts a run on a sample of 700,000 files,
+and slow/large_split.sh a split of as many.
