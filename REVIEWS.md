@@ -87,3 +87,106 @@ Each of these was tried. They follow NOTES.md or README.md, but could hurt a use
 - Odd file names and command words, including ones that aren't UTF-8, and names of 255 bytes.
 - A destination inside the corpus by way of a link, two runs with one destination at once, 21,112
   parts, and a line of 500 MB.
+
+## 2027-01-07, of b8bab76
+
+A second look, at what the review above didn't try. Three more bugs were seen in the built program.
+No code was changed, so the three above still stand.
+
+### 1. Workers that are forked by a child process can be left out of the memory
+
+The script starts one stage, which shares its work with seven workers. Each rewrites its own copy of
+a table, and holds it for 2 s.
+
+    cat > stage.py <<'END'
+    import sys, time, multiprocessing as mp
+    table = bytearray(b'x') * (len(sys.stdin.readlines()) * 100_000)
+    def work():
+        for i in range(0, len(table), 4096): table[i] = 0
+        time.sleep(2)
+    def stage():
+        workers = [mp.Process(target=work) for _ in range(7)]
+        for w in workers: w.start()
+        work()
+        for w in workers: w.join()
+    p = mp.Process(target=stage); p.start(); p.join()
+    END
+    seq 1000 4999 > c.txt
+    willitfit --machine-memory 3G c.txt python3 stage.py
+    willitfit --smallest 1000 --memory-limit 750M c.txt python3 stage.py
+
+- **Right:** about 880 MiB for 1,000 documents, and 3.4 GiB for all 4,000. Those are the sums of
+  `Pss` in /proc for the nine processes, and NOTES.md says that memory is what they hold together.
+  So about 3,550 documents fit in 3 GiB, and the second command is stopped (rule 6).
+- **Seen:** it varies from run to run. In ten runs of the first command, 1,000 documents measured
+  589 to 777 MiB. Two of them named a biggest sample that doesn't fit, of 3,654 and 3,965 documents,
+  with a range wholly below the truth, such as `1.7 GiB to 3.0 GiB`. With a limit of 750M, six runs
+  in ten completed, at 602 to 748 MiB. There's no warning.
+
+If the last line is just `stage()`, it was measured rightly in three runs. A Python script that forks
+recursively, and a Perl one whose children each fork the next, measured as little as 485 and 481 MiB
+in place of about 770.
+
+### 2. An extension with `_` or `-` is dropped from the samples and the parts
+
+    seq 400 > train.gold_conll
+    willitfit train.gold_conll sh -c 'case $0 in *.gold_conll) ;; *) exit 1;; esac' {sample}
+    willitfit --split parts train.gold_conll cat
+
+- **Right:** `sample.gold_conll` and `parts/part-1.gold_conll`. NOTES.md and README.md both promise
+  "the corpus's extension", with no exception.
+- **Seen:** `sample` and `parts/part-1`. So a script that goes by the extension fails on the first
+  sample and gets no forecast, and `parts/*.gold_conll` matches nothing. `.conll-u` and `.de-en` are
+  dropped too.
+
+### 3. A corpus is refused if it's reached by a link in `/tmp` or `$TMPDIR`
+
+With any corpus c.txt that's outside /tmp:
+
+    ln -s "$PWD/c.txt" /tmp/corpus.txt
+    willitfit /tmp/corpus.txt cat
+
+- **Right:** a forecast, as the same link gives from any other folder. The file can be read, and
+  NOTES.md has such a refusal only for a destination.
+- **Seen:** `access is denied` and exit code 2, after a line that tells the user to edit
+  package.stet. It's the same for a folder, and for `corpora/c.txt` if `corpora` is a link and
+  `$TMPDIR` is the working folder, as it may be for someone who takes README.md's advice to name a
+  disk.
+
+### For the owner to decide
+
+Each of these was tried. They follow NOTES.md or README.md, but could hurt a user.
+- **Should a run count as completed if it left work in the background?** `sh -c 'sleep 5 & sleep 5
+  &'`, like a script that forgets `wait`, measured 2 ms and was "likely to fit" in 1 s. Nothing says
+  that processes were killed.
+- **Should a slow first run be repeated?** A script took 3 s to start the first time, as from a cold
+  disk, and then 55 ms for 1,000 documents of 20,000. With `--deadline 2.5s`, the corpus was
+  "unlikely to fit" and the biggest sample was 9 documents, though all of it needs about 1 s. After
+  such a start, the report also says that samples of up to 2 s "ran too quickly".
+- **Should what's kept be as private as the corpus?** A corpus of mode 600 gave a saved sample that
+  everyone can read.
+- **In a file of tabs, is a row of empty cells blank?** It is now, though Python reads it as a row.
+  So it isn't counted, and one that's straight after the header is copied into every part.
+- **Should a marker that gives only one document get a warning?** A mistyped one gets none, nor does
+  one that follows a byte order mark, as when 400 files from Windows are joined by `cat`. The first
+  sample is then the whole corpus.
+- **Should an edit to a folder's file be noticed if it keeps the size?** One that was made during
+  the runs wasn't, and the parts were written.
+
+### Tried, with nothing wrong
+
+- Forecasts for `sort`, `gzip`, and word counts and lists in awk, Perl and Python, against their
+  full runs on 300,000 lines. One time was a little above its range: 1.5 s, for a top of 1.3 s.
+- Workers that are all forked by the command itself, in C, Perl and Python. Ones that exit at once
+  were measured too low on small samples, but the range held the truth.
+- The command's environment, limits and signal masks, which are the user's own apart from the
+  variables that begin with `STET_`. Closed standard streams, a full output, and an ignored SIGCHLD.
+- Extreme and misspelled values of the options, markers that begin with a dash, and a command with
+  its own `--split`, `--help` or `--`.
+- A `$TMPDIR` that's relative, empty, missing or a link. Destinations with `..`, `*` or bytes that
+  aren't UTF-8. A folder's file that's replaced by a link or a pipe during the runs.
+- The program as its own command. When the outer one stops the inner, the inner's sample stays, as
+  NOTES.md says of SIGKILL.
+- Saving and splitting 50 million lines (62 s and 2.2 GiB). Splitting 200,000 files in one folder
+  (13 s) and 40,000 in folders of their own (22 s). 420 files in folders nested 300 deep took 70 s,
+  but no real corpus is likely to be that deep.
