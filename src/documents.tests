@@ -30,6 +30,16 @@ test "a quote in the middle of a cell opens nothing" {
   expect rows_of("top\n{row}{row}z") == ["top\n", row, row, "z"]
 }
 
+test "a quote opens nothing after a separator that the file doesn't use" {
+  rows: List<Text> = each(
+    ["id\ttext\n", "1\tShe said \"hello,\" and left.\n", "2\t\"one\ntwo\"\n", "3\tend\n"],
+    ["id;text\n", "1;She said \"hello,\" and left.\n", "2;\"one\ntwo\"\n", "3;end\n"],
+    ["\"id;no\",text;notes\n", "1,a wink ;\" and more\n", "2,\"one\ntwo\"\n", "3,end\n"],
+  )
+
+  expect rows_of(rows.join("")) == rows
+}
+
 test "a quote that's never closed runs to the end of the file" {
   expect rows_of("a\n1,\"b\n2,c\n") == ["a\n", "1,\"b\n2,c\n"]
 }
