@@ -55,6 +55,7 @@ table Piece | text: Str {
   quote     | "\""
   comma     | ","
   semicolon | ";"
+  tab       | "\t"
   newline   | "\n"
   gap       | "\r\n\r\n"
 }
@@ -74,4 +75,26 @@ test "the rows of an export are found, whatever its cells hold" (
   rows = cells.map(((left, right)) => "{exported(left)}{Char(separator)}{exported(right)}{ending}")
   expect rows_of(rows.join("")) == rows
   expect csv.rows(rows.join(""), separator).size == rows.size
+}
+
+// Quotes the cell only if it couldn't be read otherwise, given the bytes that would end it.
+fn sparingly_quoted(cell: [Piece], enders: Str) -> Text {
+  text = cell.map(piece => piece.text).join("")
+  is_plain = not text.starts_with("\"") and not text.bytes.any(byte => enders.bytes.has(byte))
+  if is_plain and (text.is_empty() or not text.is_blank()) { text } else { exported(cell) }
+}
+
+test "no row is cut or run together with another, whatever its cells say" (
+  names: (List<Piece>, List<Piece>),
+  cells: List<(List<Piece>, List<Piece>)>,
+) {
+  separator: csv.Separator = each(',', ';', '\t')
+  between = "{Char(separator)}"
+  enders = "{between}\n"
+  header = [sparingly_quoted(names.0, ",;\t\n"), sparingly_quoted(names.1, enders), "z\n"]
+  rows = [header.join(between)] + cells.map(((left, right)) => {
+    [sparingly_quoted(left, enders), "z", sparingly_quoted(right, enders)].join(between) + "\n"
+  })
+
+  expect rows_of(rows.join("")) == rows
 }

@@ -161,10 +161,10 @@ def test_rows_are_the_ones_that_python_reads():
     def rows_in(text, separator):
         return [row for row in csv.reader(io.StringIO(text), delimiter=separator) if row]
 
-    # A quote is as likely to be stray as to open a cell.
+    # A quote is as likely to be stray as to open a cell, and may follow any separator.
     chance = random.Random(1)
     for number, separator in enumerate(",;\t"):
-        pieces = ["a", "a", '"', '"', f"a{separator}", "\n", "\r\n"]
+        pieces = ["a", "a", '"', '"', f"a{separator}", "a,", "a;", "a\t", "\n", "\r\n"]
         text = f'id{separator}"the\ntext"\n' + "".join(chance.choices(pieces, k=3000))
         Path("q.csv").write_bytes(text.encode())
         header, *rows = rows_in(text, separator)
