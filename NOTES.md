@@ -1,17 +1,12 @@
 # Notes
 
 ## Open questions about the spec
-- **With `--csv`, is a row with a line break inside quotes one document?** The ticket calls the
-  header a line, and treats rows "just as lines are today". But a spreadsheet exports a text of
-  several lines as one row, and rule 2 forbids cutting it. So such a row is kept whole, and so is
-  such a header.
-- **Should a CSV file whose last quote is never closed be refused?** The ticket names no such
-  refusal. So that row runs to the end of the file, as it does for Python's `csv`, and any rows that
-  were meant to follow it aren't counted.
+None.
 
 ## Rules that must always hold
 1. Each sample contains every document from the smaller samples, and none twice.
-2. No document is cut, or run together with another.
+2. No document is cut, or run together with another. That goes for a CSV row, whatever its cells
+   say.
 3. A run that a limit stopped counts only as a lower bound: no curve is fitted to it, and no
    forecast for a sample at least as big is below it.
 4. When several curves fit about equally well, the forecast covers all of them.
@@ -46,9 +41,10 @@
 - With `--csv`, the header is the first row that isn't blank, with the blank lines around it and any
   byte order mark. It's in no count of documents or bytes, but it does count toward the room that a
   sample needs in the temporary folder. A later row that repeats it is a document like any other.
-- A row ends at the first newline outside quotes. A carriage return alone ends none. A quote opens
-  only at the start of a row, or straight after a comma, a semicolon or a tab, since spreadsheets
-  export with all three. Elsewhere it's text, as in `5" nail`. Inside quotes, `""` is one quote.
+- A row ends at the first newline outside quotes, and so does the header. A carriage return alone
+  ends none. A quote opens only at the start of a row, or straight after the file's separator.
+  Elsewhere it's text, as in `5" nail`. Inside quotes, `""` is one quote. A tab in a blank line
+  above the column names isn't the separator.
 - A file with a NUL in its first 4 KiB is refused, as compressed or UTF-16.
 - A sample's documents are in the corpus's order, and its name is `sample` with the corpus's
   extension.

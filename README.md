@@ -80,14 +80,18 @@ pages have been loaded. An unmapped one that's held in RAM, as in /dev/shm or a 
     out/willitfit --csv export.csv ./parse {sample}
 
 With `--csv`, the first row that isn't blank is the header, along with any blank lines around it.
-Each row after it is one document, even if it has line breaks inside quotes. The cells may be
-separated by commas, semicolons or tabs. Every sample, the saved sample and every part begins with
-the header, exactly as it is in the file. It's in no count of documents or bytes, so those files are
-bigger than the report says by its size. To join the parts again, take the header off all but the
-first.
+Each row after it is one document, even if it has line breaks inside quotes. Every sample, the saved
+sample and every part begins with the header, exactly as it is in the file. It's in no count of
+documents or bytes, so those files are bigger than the report says by its size. To join the parts
+again, take the header off all but the first.
 
-A file with only a header is refused, and so is `--csv` with a folder, `--paragraphs` or
-`--starts-with`. Without the option, a file is read by lines even if its name ends in .csv.
+A file has one separator: the first comma, semicolon or tab outside quotes in its row of column
+names, or a comma if there's none. The other two are ordinary text. A quote opens only at the start
+of a row, or straight after the separator.
+
+A file that ends inside quotes is refused, with the line on which that cell opens. A file with only
+a header is refused too, and so is `--csv` with a folder, `--paragraphs` or `--starts-with`. Without
+the option, a file is read by lines even if its name ends in .csv.
 
 ## Reading the report
 
@@ -153,15 +157,15 @@ where a proof stops. REVIEWS.md has the known bugs.
 - A single file is divided wherever a line, a paragraph, a marked document or a CSV row begins, and
   nowhere else. A CSV file's first row is its header, and no other file has one. Each byte is in the
   header or in exactly one document.
-- No row ends inside a cell that's quoted as a spreadsheet does it, whatever the cell holds, unless
-  an earlier quote was mistaken for the start of a quoted cell.
+- No row ends inside a cell that's quoted as a spreadsheet does it, whatever the cell holds. A cell
+  that doesn't begin with a quote opens none, whatever else it says.
+- A CSV file that ends inside quotes is never accepted. No other is refused for its quotes, and the
+  line that's named is the one on which that cell opens.
 - What's written for a sample is any header, once, then the chosen documents, whole, in order, and
   nothing else. For a folder, it's the whole of each chosen file, under the same name.
 - A document's size is that of its own bytes, without the header.
-- *The rows aren't proved to be the ones that your script reads. A quote is taken to open a cell
-  after any comma, semicolon or tab, whichever of them the file uses. So `said "hello," and left` in
-  a file of tabs runs rows together, and can cut a later one. For files with no such quote, it's
-  tested that the rows are the ones that Python's `csv` reads.*
+- *The rows aren't proved to be the ones that your script reads. It's tested that they're the ones
+  that Python's `csv` reads, given the same separator.*
 - *These rules, and those on parts, suppose that the corpus doesn't change meanwhile. Noticing a
   change, listing a folder's files, and getting the written bytes onto the disk are only tested.*
 

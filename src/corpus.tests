@@ -244,8 +244,9 @@ test "a header may be longer than any buffer" {
 }
 
 test "a CSV file needs a row after its header" {
-  text = each("", "\n", "\u{feff}", "id,text", "\nid,text\n\n \n", "id,\"text\n1,a\n")
+  text = each("", "\n", "\u{feff}", "id,text", "\nid,text\n\n \n")
   expect open_text(text, :rows) fails Problem.empty
+  expect open_text("id,\"text\n1,a\n", :rows) fails documents.UnclosedQuote { line: 1 }
 }
 
 table Row  | text: Str {

@@ -9,7 +9,14 @@ pub type Split = lines | paragraphs | marker(Text) | rows
 
 const byte_order_mark = "\u{feff}"
 
-spec fn is_whitespace(text: [u8]) -> Bool {
+// A CSV file ends inside the quoted cell that opens on this line.
+pub data UnclosedQuote { line: Int }
+
+UnclosedQuote is Shown {
+  fn text(self) -> LogLine { "the quoted cell that opens on line {@line} is never closed" }
+}
+
+pub spec fn is_whitespace(text: [u8]) -> Bool {
   every byte in text { byte is ' ' | '\t' | '\r' | '\n' | 0x0c }
 }
 
@@ -76,7 +83,7 @@ type Splitter {
   bytes_taken: Size = 0,
   has_text: Bool = false,
   follows_blank: Bool = true,
-  is_in_quotes: Bool = false,
+  quotes: quotes.Tracker = quotes.Tracker.new(),
 }
 
 // Whether the splitter has taken the first lines of `text`.
@@ -86,9 +93,7 @@ spec fn Splitter.has_read(self, text: [u8]) -> Bool {
     and @offsets == [0] + boundaries(@split, text, @bytes_taken)
     and @has_text == not is_whitespace(content(@split, text[..@bytes_taken]))
     and @follows_blank == follows_blank_line(text, @bytes_taken)
-    and if @split is :rows {
-      @is_in_quotes == quotes.is_left_open(content(@split, text[..@bytes_taken]))
-    }
+    and if @split is :rows { @quotes.has_read(content(@split, text[..@bytes_taken])) }
 }
 
 fn Splitter.starts_document(self, line: [u8]) -> Bool {
@@ -96,7 +101,7 @@ fn Splitter.starts_document(self, line: [u8]) -> Bool {
     :lines => not is_blank(line)
     :paragraphs => @follows_blank and not is_blank(line)
     :marker(prefix) => line.starts_with(prefix)
-    :rows => not @is_in_quotes and not is_blank(line)
+    :rows => not @quotes.is_open() and not is_blank(line)
   }
 }
 
@@ -130,9 +135,7 @@ fn Splitter.add_line(edit self, line: [u8]) {
 
   may_have_mark = @split is :rows and @bytes_taken == 0
   unmarked = if may_have_mark { line.strip_prefix(byte_order_mark) else line } else { line }
-  if @split is :rows {
-    @is_in_quotes = quotes.is_open_after(unmarked, @is_in_quotes)
-  }
+  if @split is :rows { @quotes.add(unmarked) }
 
   @bytes_taken += line.size
   @follows_blank = is_blank(line)
@@ -172,6 +175,17 @@ pub fn find_offsets(file: io.File, split: Split) -> List<Size> {
     if succeeds and io.holds(file.name, text) { are_offsets(result, split, text) }
   }
 
+  // A CSV file is refused for its quotes just when it ends inside them.
+  claim every text: List<u8> {
+    if io.holds(file.name, text) {
+      is_unclosed = split is :rows and quotes.is_left_open(content(split, text))
+      (if succeeds { not is_unclosed })
+        and if fails UnclosedQuote { line } {
+          is_unclosed and line == quotes.opening_line(content(split, text))
+        }
+    }
+  }
+
   var reader = file.reader(), splitter = Splitter { split }
   loop {
     invariant reader.name == file.name and reader.end == system.no_limit
@@ -187,6 +201,10 @@ pub fn find_offsets(file: io.File, split: Split) -> List<Size> {
     if not tasks.yield_now() { fail file.error(:canceled) }
     splitter.add_line(reader.buffered()[..size])
     reader.skip(size)
+  }
+
+  if split is :rows and splitter.quotes.is_open() {
+    fail UnclosedQuote { line: splitter.quotes.opened_on }
   }
 
   if splitter.has_text { splitter.offsets.push(splitter.bytes_taken) }

@@ -40,8 +40,32 @@ test "a quote opens nothing after a separator that the file doesn't use" {
   expect rows_of(rows.join("")) == rows
 }
 
-test "a quote that's never closed runs to the end of the file" {
-  expect rows_of("a\n1,\"b\n2,c\n") == ["a\n", "1,\"b\n2,c\n"]
+test "the separator is the first outside quotes in the row of names, or else a comma" {
+  (header, separator) = each(
+    ("a;b,c\td\n", ";"),
+    ("\"a,\"\";\n\"\tb,c\n", "\t"),
+    ("5\" nail;\"a,b\"\n", ";"),
+    ("\u{feff}\"a,b\";c\n", ";"),
+    ("\t\n \t\r\na;b\n", ";"),
+    ("\n\ta,b\n", "\t"),
+    ("text\n", ","),
+    ("\"a;b\"\n\t\n", ","),
+  )
+
+  used = each(",", ";", "\t")
+  expect rows_of("{header}1{used}\"a\nb\"\n").size == if used == separator { 2 } else { 3 }
+}
+
+test "a file that ends inside quotes is refused, with the line on which that cell opens" {
+  (text, expected) = each(
+    ("a\n1,\"b\n2,c\n", 2),
+    ("\u{feff}\"", 1),
+    ("\r\n\r\na\r\n\r\n\"b", 5),
+    ("a,b\n\"one\ntwo\",\"three\nfour", 3),
+    ("a,b\n1,\"one\n\"\"two\"\"\n", 2),
+  )
+
+  expect rows_of(text) fails UnclosedQuote { line } and line == expected
 }
 
 test "a byte order mark hides neither a quote nor a blank line" {

@@ -157,6 +157,30 @@ def test_csv_is_refused_before_any_run():
     assert new_names() == ["h.csv"]
 
 
+def test_a_file_that_ends_inside_quotes_is_refused_before_any_run():
+    rows = cats(20).replace("002,cat", '2,"one\ntwo"').replace("011,cat", '11,"never closed')
+    Path("u.csv").write_text(rows)
+    error = "willitfit: the quoted cell that opens on line 13 is never closed\n"
+    assert willitfit("--csv", "u.csv", "touch", "ran", code=2, error=error) == ""
+    assert new_names() == ["u.csv"]
+
+
+def test_quoted_speech_is_ordinary_text():
+    script = """/^[0-9]/ { rows++ } /"one$/ { open++ } /^two"/ { open-- }
+END { if (rows > 100 || open) exit 3 }"""
+    for header, separator, first in [
+        ("id\ttext", "\t", 'She said "hello," and left.'),
+        ('"id;no",text;notes', ",", 'a wink ;" and more'),
+    ]:
+        cells = {1: first, 300: '"one\ntwo"'}
+        rows = [f"{n}{separator}{cells.get(n, 'cat')}\n" for n in range(1, 401)]
+        Path("q.csv").write_text(header + "\n" + "".join(rows))
+        output = willitfit("--csv", "q.csv", "awk", script, code=0)
+        assert output.startswith("The corpus has 400 documents")
+        sizes = [line.split()[0] for line in output.split("\n\n")[1].splitlines()[1:]]
+        assert sizes == ["6", "12", "24", "48", "100"]
+
+
 def test_rows_are_the_ones_that_python_reads():
     def rows_in(text, separator):
         return [row for row in csv.reader(io.StringIO(text), delimiter=separator) if row]
@@ -166,6 +190,7 @@ def test_rows_are_the_ones_that_python_reads():
     for number, separator in enumerate(",;\t"):
         pieces = ["a", "a", '"', '"', f"a{separator}", "a,", "a;", "a\t", "\n", "\r\n"]
         text = f'id{separator}"the\ntext"\n' + "".join(chance.choices(pieces, k=3000))
+        text += 'a"\n'  # This closes any quote that's open.
         Path("q.csv").write_bytes(text.encode())
         header, *rows = rows_in(text, separator)
 
