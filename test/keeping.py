@@ -111,6 +111,20 @@ def test_a_corpus_that_fits_is_one_part():
     assert files_in("one") == {"part-1.txt": text}
 
 
+def test_a_marker_need_not_be_utf8():
+    Path("law.txt").write_bytes(b"".join(b"\xa7 %d\ntext\n" % n for n in range(400)))
+    output = willitfit("--starts-with", b"\xa7", "law.txt", "cat", code=0)
+    assert output.startswith("The corpus has 400 documents")
+
+
+def test_a_marker_that_no_line_starts_with_is_refused_before_any_run():
+    Path("d.conllu").write_text("".join(f"# newdoc {n}\ncat\n\n" for n in range(1, 6)))
+    for marker, shown in [("#newdoc", "#newdoc"), ("newdoc", "newdoc"), (b"\xa7", r"\x{a7}")]:
+        error = f'willitfit: no line of the corpus starts with "{shown}"\n'
+        command = ["--starts-with", marker, "d.conllu", "touch", "ran"]
+        assert willitfit(*command, code=2, error=error) == "" and new_names() == ["d.conllu"]
+
+
 def cats(count):
     return "id,text\n" + "".join(f"{n:03},cat\n" for n in range(1, count + 1))
 
