@@ -559,6 +559,33 @@ fn refusal(arguments: Str) -> Text {
   result.stderr
 }
 
+// C2 A7 is § in UTF-8, and A7 is § in Latin-1.
+table Byte | value: u8 {
+  letter   | 'a'
+  lead     | 0xc2
+  section  | 0xa7
+}
+
+test "a marker divides a file at the lines that start with its bytes, or else is refused" (
+  first: Byte,
+  second: Byte?,
+  starts: List<(Byte, Byte)>,
+) with scenarios {
+  marker = [some(first), second].filter_map(byte => byte?.value)
+  lines = starts.map(((one, other)) => concat([[one.value, other.value], "\n"]))
+  marked = lines.count(line => line.starts_with(marker))
+  with_tool(() => {
+    write_file("law.txt", concat(["top\n", lines.join([])]))
+    arguments =
+      "--largest 1 --starts-with {system.decode_file_name(marker)} law.txt tally /tmp/other"
+    if marked == 0 {
+      expect refusal(arguments).contains("no line of the corpus starts with")
+    } else {
+      expect run_command(arguments).stdout.starts_with("The corpus has {marked + 1} documents")
+    }
+  })
+}
+
 test "a command that names the corpus is refused, however it's spelled" with scenarios {
   word = each("./news.txt", "/here/news.txt", "texts/../news.txt", "--input=news.txt")
   with_tool(() => {
