@@ -38,6 +38,8 @@ None.
   report counts. A sample keeps the subfolders and names of its files.
 - In a file, blank lines belong to the document before them. Text before the first `--starts-with`
   marker is a document like any other, so a header isn't in every sample.
+- A marker is missed after a byte order mark, even on the first line. One that starts only the first
+  line gives one document. A blank file is refused as having no documents, whatever the marker.
 - With `--csv`, the header is the first row that isn't blank, with the blank lines around it and any
   byte order mark. It's in no count of documents or bytes, but it does count toward the room that a
   sample needs in the temporary folder. A later row that repeats it is a document like any other.

@@ -65,6 +65,9 @@ Without it, the sample is the standard input. The command's output is discarded.
 | `--save-sample PATH` | Afterward, write the biggest sample that's likely to fit | |
 | `--split FOLDER` | Afterward, write the corpus in parts no bigger than that sample | |
 
+`--starts-with` matches byte for byte, so give the marker in the file's own encoding, as with
+`$'\xa7'` for § in Latin-1. If no line starts with it, the corpus is refused.
+
 It exits with 0 after a forecast, whatever that says, or a run of the whole corpus. It exits with 1
 if the command failed or too few samples completed, or if it's asked to keep something and no sample
 is likely to fit. It exits with 2 for a wrong option, or a corpus, sample or destination that it
@@ -161,6 +164,7 @@ where a proof stops. REVIEWS.md has the known bugs.
   that doesn't begin with a quote opens none, whatever else it says.
 - A CSV file that ends inside quotes is never accepted. No other is refused for its quotes, and the
   line that's named is the one on which that cell opens.
+- A file in which no line starts with the marker is never accepted, and no other is refused for it.
 - What's written for a sample is any header, once, then the chosen documents, whole, in order, and
   nothing else. For a folder, it's the whole of each chosen file, under the same name.
 - A document's size is that of its own bytes, without the header.

@@ -32,8 +32,16 @@ test "paragraphs end at blank lines" {
 }
 
 test "a marker at the start of a line begins a document" {
-  expect documents_of("top\n<doc 1>\na <doc\n\nb\n<doc 2>\n", :marker("<doc"))
+  expect documents_of("top\n<doc 1>\na <doc\n\nb\n<doc 2>\n", :marker(copy "<doc".bytes))
     == ["top\n", "<doc 1>\na <doc\n\nb\n", "<doc 2>\n"]
+}
+
+test "a marker has to start a line, even if that's only the first" {
+  expect documents_of("#a\nb\n", :marker(['#'])) == ["#a\nb\n"]
+  expect open_text(
+    each("a #\n #\n", "\u{feff}#a\n"),
+    :marker(['#']),
+  ) fails documents.MissingMarker { .. }
 }
 
 test "a document may be longer than any buffer" {
@@ -47,10 +55,10 @@ table Body | text: Str {
   accented | "naïve"
 }
 
-table Format | split: Split | opening: Str | closing: Str {
-  lines      | :lines       | ""           | "\n"
-  paragraphs | :paragraphs  | "title\n"    | "\n\n"
-  marked     | :marker("#") | "# new\n\n"  | "\n"
+table Format | split: Split   | opening: Str | closing: Str {
+  lines      | :lines         | ""           | "\n"
+  paragraphs | :paragraphs    | "title\n"    | "\n\n"
+  marked     | :marker(['#']) | "# new\n\n"  | "\n"
 }
 
 test "a sample is exactly the chosen documents" (
@@ -83,6 +91,17 @@ table Piece | text: Str {
   gap       | "\n\n"
 }
 
+fn Format.is_missing_from(self, text: Str) -> Bool {
+  self is :marked and not "\n{text}".contains("\n#")
+}
+
+// The text before the first marker is one document, but a file of just that is refused.
+fn documents_in_piece(text: Str, format: Format) -> List<Text> {
+  if not format.is_missing_from(text) { return documents_of(text, format.split) }
+  expect open_text(text, format.split) fails documents.MissingMarker { .. }
+  [text]
+}
+
 test "the documents of any text add up to it, and each is one document in any sample" (
   pieces: List<Piece>,
   format: Format,
@@ -94,13 +113,14 @@ test "the documents of any text add up to it, and each is one document in any sa
     return
   }
 
-  all = documents_of(text, format.split)
+  all = documents_in_piece(text, format)
   expect all.join("") == text
+  if format.is_missing_from(text) { return }
 
   members = List.filled_by(all.size, i => i).filter(i => ((chosen >> (i % 32)) & 1) == 1)
   if members.is_empty() { return }
   sample = sample_text(open_text(text, format.split), members)
-  expect documents_of(sample, format.split) == members.map(i => all[i])
+  expect documents_in_piece(sample, format) == members.map(i => all[i])
 }
 
 test "a file that can't be sampled is refused" {
@@ -186,13 +206,13 @@ test "a file's parts are its documents, and add up to it in name order" (
   bytes: Few,
 ) {
   text = pieces.map(piece => piece.text).join("")
-  if text.is_blank() { return }
+  if text.is_blank() or format.is_missing_from(text) { return }
 
   split_up(open_text(text, format.split), documents, bytes)
   written = sampled_files("parts").map(file => file.1)
   expect written.join("") == text
 
-  held = written.map(part => documents_of(part, format.split))
+  held = written.map(part => documents_in_piece(part, format))
   expect held.join([]) == documents_of(text, format.split)
   for some_documents in held {
     expect some_documents.size <= documents

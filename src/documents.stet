@@ -5,7 +5,7 @@ import tasks
 import ./quotes
 
 // `rows` are those of a CSV file, of which the header is the first.
-pub type Split = lines | paragraphs | marker(Text) | rows
+pub type Split = lines | paragraphs | marker(List<u8>) | rows
 
 const byte_order_mark = "\u{feff}"
 
@@ -14,6 +14,16 @@ pub data UnclosedQuote { line: Int }
 
 UnclosedQuote is Shown {
   fn text(self) -> LogLine { "the quoted cell that opens on line {@line} is never closed" }
+}
+
+// No line starts with the marker, so it would leave the whole file as one document.
+pub data MissingMarker { marker: List<u8> }
+
+MissingMarker is Shown {
+  fn text(self) -> LogLine {
+    // A marker such as \section or <doc id=" is shown as it was typed, with no escapes added.
+    system.unquoted_line("no line of the corpus starts with \"{system.decode_file_name(@marker)}\"")
+  }
 }
 
 pub spec fn is_whitespace(text: [u8]) -> Bool {
@@ -35,6 +45,13 @@ spec fn line_from(text: [u8], at: Int) -> [u8] {
 spec fn follows_blank_line(text: [u8], at: Int) -> Bool {
   every i in 0..min(at, text.size) {
     if not text[i..min(at, text.size) - 1].has('\n') { is_whitespace([text[i]]) }
+  }
+}
+
+// Whether a line that begins before `end` starts with the marker.
+spec fn has_marked_line(marker: [u8], text: [u8], end: Int) -> Bool {
+  any at in 0..min(end, text.size) {
+    (at == 0 or text[at - 1] == '\n') and appears_at(line_from(text, at), marker, 0)
   }
 }
 
@@ -83,6 +100,7 @@ type Splitter {
   bytes_taken: Size = 0,
   has_text: Bool = false,
   follows_blank: Bool = true,
+  has_marker: Bool = false,
   quotes: quotes.Tracker = quotes.Tracker.new(),
 }
 
@@ -93,6 +111,9 @@ spec fn Splitter.has_read(self, text: [u8]) -> Bool {
     and @offsets == [0] + boundaries(@split, text, @bytes_taken)
     and @has_text == not is_whitespace(content(@split, text[..@bytes_taken]))
     and @follows_blank == follows_blank_line(text, @bytes_taken)
+    and (if @split is :marker(marker) {
+      @has_marker == has_marked_line(marker, text, @bytes_taken)
+    })
     and if @split is :rows { @quotes.has_read(content(@split, text[..@bytes_taken])) }
 }
 
@@ -132,6 +153,8 @@ fn Splitter.add_line(edit self, line: [u8]) {
 
   // Blank lines at the top of the file have no document before them, so they join the first.
   if @has_text and @starts_document(line) { @offsets.push(@bytes_taken) }
+
+  if @split is :marker(marker) and not @has_marker { @has_marker = line.starts_with(marker) }
 
   may_have_mark = @split is :rows and @bytes_taken == 0
   unmarked = if may_have_mark { line.strip_prefix(byte_order_mark) else line } else { line }
@@ -186,6 +209,14 @@ pub fn find_offsets(file: io.File, split: Split) -> List<Size> {
     }
   }
 
+  // A file that isn't blank is refused for its marker just when no line starts with that.
+  claim every text: List<u8> {
+    if io.holds(file.name, text) and not is_whitespace(text) and split is :marker(marker) {
+      is_marked = has_marked_line(marker, text, text.size)
+      (if succeeds { is_marked }) and if fails MissingMarker { .. } { not is_marked }
+    }
+  }
+
   var reader = file.reader(), splitter = Splitter { split }
   loop {
     invariant reader.name == file.name and reader.end == system.no_limit
@@ -205,6 +236,10 @@ pub fn find_offsets(file: io.File, split: Split) -> List<Size> {
 
   if split is :rows and splitter.quotes.is_open() {
     fail UnclosedQuote { line: splitter.quotes.opened_on }
+  }
+
+  if split is :marker(marker) and splitter.has_text and not splitter.has_marker {
+    fail MissingMarker { marker }
   }
 
   if splitter.has_text { splitter.offsets.push(splitter.bytes_taken) }

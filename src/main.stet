@@ -128,6 +128,7 @@ fn run_and_report_failure(given: Options) -> u8 {
     match e {
       options.Mistake(mistake) => io.report(2, "willitfit: {mistake.message}")
       corpus.Problem(problem) => io.report(2, "willitfit: {problem.message}")
+      documents.MissingMarker(missing) => io.report(2, "willitfit: {missing}")
       documents.UnclosedQuote(quote) => io.report(2, "willitfit: {quote}")
       destination.Refused(refusal) => io.report(2, "willitfit: {refusal}")
       meter.MeterFailed(failure) => io.report(2, "willitfit: {failure}")

@@ -1,6 +1,7 @@
 // The command line, and the plan that follows from it.
 import cli
 import settings
+import system
 import ./corpus { Corpus }
 import ./destination { Destination, Kind }
 import ./documents { Split }
@@ -75,7 +76,7 @@ pub table Mistake | message: LogLine {
 
 pub fn Options.split(self) -> Split? {
   if @csv { return :rows }
-  if @starts_with is some(marker) { return :marker(marker) }
+  if @starts_with is some(marker) { return :marker(system.raw_name_bytes(marker)) }
   if @paragraphs { :paragraphs } else { none }
 }
 

@@ -119,7 +119,8 @@ def test_a_marker_need_not_be_utf8():
 
 def test_a_marker_that_no_line_starts_with_is_refused_before_any_run():
     Path("d.conllu").write_text("".join(f"# newdoc {n}\ncat\n\n" for n in range(1, 6)))
-    for marker, shown in [("#newdoc", "#newdoc"), ("newdoc", "newdoc"), (b"\xa7", r"\x{a7}")]:
+    typed = ["#newdoc", "newdoc", r"\section", '<doc id="']
+    for marker, shown in [*zip(typed, typed), (b"\xa7", r"\x{a7}")]:
         error = f'willitfit: no line of the corpus starts with "{shown}"\n'
         command = ["--starts-with", marker, "d.conllu", "touch", "ran"]
         assert willitfit(*command, code=2, error=error) == "" and new_names() == ["d.conllu"]
