@@ -169,4 +169,5 @@ fn extension_of(corpus_path: Str) -> Text {
 }
 
 expect sample_name("my texts/news.2020.jsonl") == "sample.jsonl"
+expect sample_name("train.de-en") == "sample.de-en"
 expect sample_name(each("news", ".", "../texts", "v1.2/texts/", "a.b c")) == "sample"

@@ -111,6 +111,14 @@ def test_a_corpus_that_fits_is_one_part():
     assert files_in("one") == {"part-1.txt": text}
 
 
+def test_samples_and_parts_keep_an_extension_with_an_underscore():
+    text = "".join(f"{n}\n" for n in range(1, 21))
+    Path("train.gold_conll").write_text(text)
+    script = "case $1 in */sample.gold_conll) ;; *) exit 3;; esac"
+    willitfit("--split", "boxes", "train.gold_conll", "sh", "-c", script, "sh", "{sample}", code=0)
+    assert files_in("boxes") == {"part-1.gold_conll": text}
+
+
 def test_a_marker_need_not_be_utf8():
     Path("law.txt").write_bytes(b"".join(b"\xa7 %d\ntext\n" % n for n in range(400)))
     output = willitfit("--starts-with", b"\xa7", "law.txt", "cat", code=0)
