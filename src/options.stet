@@ -171,3 +171,12 @@ fn extension_of(corpus_path: Str) -> Text {
 expect sample_name("my texts/news.2020.jsonl") == "sample.jsonl"
 expect sample_name("train.de-en") == "sample.de-en"
 expect sample_name(each("news", ".", "../texts", "v1.2/texts/", "a.b c")) == "sample"
+
+test "an extension is kept just when it has only ASCII letters, digits, _ and -" {
+  allowed = "abcdefghijklmnopqrstuvwxyzABCDEFGHIJKLMNOPQRSTUVWXYZ0123456789_-"
+  byte = u8(each(1..256))
+  if byte == '.' { return }
+
+  extension = each(".{Char(byte)}", ".a{Char(byte)}z")
+  expect extension_of("train{extension}") == if allowed.bytes.has(byte) { extension } else { "" }
+}
