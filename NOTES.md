@@ -49,7 +49,8 @@ None.
   above the column names isn't the separator.
 - A file with a NUL in its first 4 KiB is refused, as compressed or UTF-16.
 - A sample's documents are in the corpus's order, and its name is `sample` with the corpus's
-  extension.
+  extension. There and in the parts' names, an extension is dropped unless it has only ASCII
+  letters, digits, `_` and `-`.
 - A command with no `{sample}` is refused if one of its words is a path to the corpus, or gives one
   after `=`. That doesn't see a link, or a path inside a script or a shell line.
 - If the corpus is seen to change between runs, the program stops with no forecast.

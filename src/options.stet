@@ -164,8 +164,8 @@ fn sample_name(corpus_path: Str) -> Text { "sample{extension_of(corpus_path)}" }
 // Keeps the corpus's extension, which a script may go by, but nothing that a shell would interpret.
 fn extension_of(corpus_path: Str) -> Text {
   (_, some(extension)) = corpus_path.cut_last('.') else return ""
-  is_plain = not extension.is_empty() and extension.bytes.all(c => c.is_letter() or c.is_digit())
-  if is_plain { ".{extension}" } else { "" }
+  is_plain = extension.bytes.all(c => c.is_letter() or c.is_digit() or c is '_' | '-')
+  if is_plain and not extension.is_empty() { ".{extension}" } else { "" }
 }
 
 expect sample_name("my texts/news.2020.jsonl") == "sample.jsonl"
