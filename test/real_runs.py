@@ -131,6 +131,27 @@ time.sleep(100)"""
     assert_gone("hungry")
 
 
+# The nine processes hold over 257 MiB. Whether a worker is just its parent's size varies.
+def test_the_memory_limit_adds_up_the_workers_of_a_stage():
+    Path("stage.py").write_text("""import os, time
+table = bytearray(b'x') * 30_000_000
+def work():
+    for i in range(0, len(table), 4096): table[i] = 0
+    time.sleep(100)
+if os.fork() == 0:
+    for _ in range(7):
+        if os.fork() == 0: work(); os._exit(0)
+    work()
+    for _ in range(7): os.wait()
+    os._exit(0)
+os.wait()
+""")
+    limits = ["--memory-limit", "240M", "--time-limit", "10s"]
+    for _ in range(10):
+        report = willitfit(*limits, *ONE_SAMPLE, sys.executable, "stage.py", code=1)
+        assert "stopped by the memory limit" in report, report
+
+
 def test_the_memory_limit_holds_after_the_main_thread_has_exited():
     threaded = """
 import ctypes, threading
