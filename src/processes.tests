@@ -10,6 +10,7 @@ fn set_process(id: Int, parent: Int, resident: Int, share: Int, swapped: Int = 0
     "Name:\tPPid: 1\nPPid:\t{parent}\nVmSize:\t 9000 kB\nVmRSS:\t {resident} kB\nVmSwap:\t {swapped} kB\n",
   )
   io.save("/proc/{id}/smaps_rollup", "Rss: {resident} kB\nPss: {share} kB\nSwapPss: 0 kB\n")
+  io.save("/proc/{id}/oom_score", "667\n")
 }
 
 fn new_gauge() -> Gauge {
@@ -38,13 +39,21 @@ test "the peak is the sum over the command's processes, and nobody else's" {
   expect gauge.settled_kilobytes() == 700
 }
 
-data Worker { parent: u8, kilobytes: u16, has_main_thread: Bool, hides_pages: Bool }
+data Worker {
+  parent: u8,
+  kilobytes: u16,
+  has_main_thread: Bool,
+  hides_pages: Bool,
+  has_parents_size: Bool,
+  is_spawning: Bool,  // It has called vfork, and that child is still using its pages.
+}
 
 // Once its main thread has exited, a process's memory shows only under its other threads.
 fn set_worker(id: Int, parent: Int, worker: Worker) {
   set_thread("/proc/{id}", parent, worker, is_running: worker.has_main_thread)
   set_thread("/proc/{id}/task/{id}", parent, worker, is_running: worker.has_main_thread)
   set_thread("/proc/{id}/task/{id + 1}", parent, worker, is_running: true)
+  io.save("/proc/{id}/oom_score", "667\n")
 }
 
 fn set_thread(folder: Path, parent: Int, worker: Worker, is_running: Bool) {
@@ -52,19 +61,32 @@ fn set_thread(folder: Path, parent: Int, worker: Worker, is_running: Bool) {
   io.save("{folder}/status", "PPid:\t{parent}\n")
   if not is_running { return }
 
-  // No two along a line of descent have the same size, so none looks like a child of vfork.
-  io.append_lines("{folder}/status", "VmSize:\t{parent} kB\nVmRSS:\t{worker.kilobytes} kB\n")
+  io.append_lines("{folder}/status", "VmSize:\t9000 kB\nVmRSS:\t{worker.kilobytes} kB\n")
   io.save("{folder}/smaps_rollup", "Pss: {worker.kilobytes} kB\n")
   if worker.hides_pages { file_details.chmod("{folder}/smaps_rollup", 0) }
 }
 
-test "every process's own memory counts, however little of it /proc shows" (workers: List<Worker>) {
-  var gauge = new_gauge(), ids: List<Int> = [10], total = 0
-  for index, worker in workers.first_items(8) {
-    id = 100 + 2 * index
-    set_worker(id, ids[Int(worker.parent) % ids.size], worker)
-    ids.push(id)
+test "every process's own memory counts once, whichever started it and however little /proc shows" (
+  workers: List<Worker>,
+) {
+  var gauge = new_gauge(), started: List<(Int, u16)> = [(10, 1)], total = 0
+  for index, drawn in workers.first_items(8) {
+    id = 100 + 4 * index
+    (parent, parents_size) = started[Int(drawn.parent) % started.size]
+    worker = if drawn.has_parents_size {
+      Worker { ..drawn, kilobytes: parents_size }
+    } else {
+      drawn
+    }
+
+    set_worker(id, parent, worker)
+    started.push((id, worker.kilobytes))
     total += worker.kilobytes
+
+    if worker.is_spawning {
+      set_worker(id + 2, id, worker)
+      io.save("/proc/{id + 2}/oom_score", "0\n")
+    }
   }
 
   expect gauge.settled_kilobytes() == total
@@ -81,6 +103,7 @@ test "a child that's borrowing its parent's memory adds nothing" {
   var gauge = new_gauge()
   set_process(11, parent: 10, resident: 1000, share: 1000)
   set_process(12, parent: 11, resident: 1000, share: 1000)
+  io.save("/proc/12/oom_score", "0\n")
   expect gauge.settled_kilobytes() == 1000
 }
 
