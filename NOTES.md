@@ -25,6 +25,7 @@ None.
 12. A destination is complete or absent, and nothing of mine is overwritten.
 13. With `--csv`, whatever my script is given, and whatever I keep, begins with the header, and has
     it added only once.
+14. Memory that my script's processes go on holding counts, whichever of them started which.
 
 ## Other rules that a user would notice
 - In a folder, a document is a file. In a single file it's a line, a paragraph, a CSV row, or the
@@ -62,6 +63,8 @@ None.
 - Time is elapsed time. Memory is what the command's processes together hold in RAM or swap, with
   shared pages counted once, and is never measured as less than about 2 MB in a completed run. A
   process that hides its pages, as a set-user-ID one does, has its shared ones counted in full.
+- A child of `vfork` adds nothing while it borrows its parent's pages. They count for both if the
+  parent's OOM score is 0, and so do those of a process that's made by `clone` with `CLONE_VM` alone.
 - A mapped file counts as memory, though Linux could drop its pages. A file that's held in RAM but
   isn't mapped, as in /dev/shm or a memfd, doesn't count, even against the limit.
 - Limits are checked every 10 ms, or less often for several huge processes, so a run can overshoot.

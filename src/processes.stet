@@ -11,7 +11,7 @@ data Status { folder: Path, parent: Int, address_space: Int, in_use: Int }
 pub type Gauge {
   root: Int,
   strangers: Set<Int>,         // processes that are older than the command
-  previous: Set<Int> = Set(),  // the command's processes at the last reading
+  previous: Set<Int> = Set(),  // those that had their own memory at the last reading
   pub readonly peak: Int = 0,  // in bytes
 }
 
@@ -35,8 +35,10 @@ pub fn Gauge.take_reading(edit self) {
 
   // Until a new child runs its own program, it may be using its parent's very pages (vfork), which
   // the kernel then counts in full for both. So the sum leaves out any that could be in that state.
-  settled = members.filter(id => @previous.has(id) and not mirrors_parent(statuses[id], statuses))
-  @previous = Set.of(members)
+  // One reading can't rule it out, since Linux unmarks the child just before the two part.
+  owners = members.filter(id => not is_borrowing(id, statuses))
+  settled = owners.filter(id => @previous.has(id))
+  @previous = Set.of(owners)
 
   // Reading the shares walks every page, so it's skipped if the sum couldn't be a new peak.
   if settled.sum(id => statuses[id].in_use) > @peak {
@@ -57,11 +59,19 @@ fn descendants(root: Int, statuses: Map<Int, Status>) -> List<Int> {
   copy family[1..]
 }
 
-fn mirrors_parent(child: Status, statuses: Map<Int, Status>) -> Bool {
+// A forked worker can have just its parent's size too. But Linux gives a child of vfork an OOM
+// score of 0, since killing it would free nothing. If the parent's is also 0, the child counts.
+fn is_borrowing(id: Int, statuses: Map<Int, Status>) -> Bool {
+  child = statuses[id]
   statuses.get(child.parent) is some(parent)
     and parent.address_space == child.address_space
     and parent.in_use == child.in_use
+    and oom_score(id) == 0
+    and oom_score(child.parent) != 0
 }
+
+// Returns none if the process has exited.
+fn oom_score(id: Int) -> Int? { (try read_details("/proc/{id}/oom_score")).trim().to_int() }
 
 fn process_ids() -> List<Int> { io.list_names("/proc").filter_map(name => name.to_int()) }
 

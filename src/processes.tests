@@ -107,6 +107,26 @@ test "a child that's borrowing its parent's memory adds nothing" {
   expect gauge.settled_kilobytes() == 1000
 }
 
+test "a worker counts where no process has an OOM score" {
+  var gauge = new_gauge()
+  set_process(11, parent: 10, resident: 1000, share: 1000)
+  set_process(12, parent: 11, resident: 1000, share: 1000)
+  for id in [11, 12] { io.save("/proc/{id}/oom_score", "0\n") }
+  expect gauge.settled_kilobytes() == 2000
+}
+
+test "a child of vfork that's caught just as it lets go adds nothing" {
+  var gauge = new_gauge()
+  set_process(11, parent: 10, resident: 1000, share: 1000)
+  set_process(12, parent: 11, resident: 1000, share: 1000)
+  for score in [0, 667] {
+    io.save("/proc/12/oom_score", "{score}\n")
+    gauge.take_reading()
+  }
+
+  expect gauge.peak == 1000 * 1024
+}
+
 test "swapped memory counts, from the first reading" {
   var gauge = new_gauge()
   set_process(11, parent: 10, resident: 100, share: 100, swapped: 900)

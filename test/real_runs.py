@@ -194,6 +194,20 @@ for _ in range(3): os.wait()"""
     assert 100 < mebibytes_needed(report) < 130, report
 
 
+# The child has to open the pipe before it runs its program, so it borrows the pages until then.
+def test_a_child_that_is_slow_to_start_its_program_adds_nothing():
+    spawning = """
+os.mkfifo('gate')
+held = b'x' * (100 << 20)
+if os.fork() == 0: time.sleep(0.5); open('gate', 'w'); os._exit(0)
+opening = (os.POSIX_SPAWN_OPEN, 3, 'gate', os.O_RDONLY, 0)
+os.posix_spawnp('true', ['true'], os.environ, file_actions=[opening])
+os.remove('gate')"""
+    report = willitfit("--memory-limit", "150M", *ONE_SAMPLE, *python(spawning), code=1)
+    assert "stopped by" not in report and "failed" not in report, report
+    assert 100 < mebibytes_needed(report) < 130, report
+
+
 def test_a_flood_of_output_does_not_block_the_command():
     flood = "head -c 50000000 /dev/zero; yes | head -c 50000000 >&2; echo the end >&2; exit 7"
     report = willitfit("news.txt", "sh", "-c", flood, code=1)
