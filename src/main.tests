@@ -34,6 +34,15 @@ fn pretend_run(job: Job) -> Measurement {
     return Measurement { ending: :completed, microseconds: pairs / 2, memory: memory + 16 * pairs }
   }
 
+  // This keeps 100 kB for each document, and takes 0.5 ms over it.
+  if job.command[0] == "each" {
+    return Measurement {
+      ending: :completed,
+      microseconds: 50_000 + 500 * lines,
+      memory: (10 << 20) + 100_000 * lines,
+    }
+  }
+
   // On 320 documents, this takes 3 GiB the first time, and hangs after that.
   if job.command[0] == "moody" and lines == 320 {
     if io.exists("/tmp/tried") {
@@ -190,6 +199,18 @@ test "a cost that leaps on the largest sample isn't forecast to stay there" with
       Biggest sample likely to fit: 2,500 documents (53.7 KiB).
 
       """)
+  })
+}
+
+// The true costs are 2.05 s and 391 MiB, and 1.5 s would be enough for 2,900 documents.
+test "one long document doesn't hide a cost for each document" with scenarios {
+  var notes = List.filled(4000, "a short note\n")
+  notes[9] = "word ".repeat(400_000) + "\n"
+  with_tool(() => {
+    write_file("notes.txt", notes.join(""))
+    flags = "--machine-memory 300M --deadline 1.5s"
+    report = run_command("{flags} notes.txt each \{sample}").stdout
+    expect not report.contains("The whole corpus is likely to fit")
   })
 }
 

@@ -111,6 +111,20 @@ def test_a_corpus_that_fits_is_one_part():
     assert files_in("one") == {"part-1.txt": text}
 
 
+def test_one_long_document_hides_no_cost():
+    Path("notes.txt").write_text("a\n" * 9 + "word " * 6000 + "\n" + "a\n" * 390)
+    for number, kept in enumerate(['$_ . "x" x 500000', '$_ x 2000']):
+        command = ["notes.txt", "perl", "-ne", f"push @kept, {kept}"]
+        full_run = willitfit("--smallest", "400", *command, code=0)
+        truth = float(re.search(r"memory  ([\d.]+) MiB", full_run)[1])
+
+        output = willitfit("--split", f"out{number}", *command, memory="150M", code=0)
+        low, high, unit = re.search(r"memory  ([\d.]+) MiB to ([\d.]+) ([MG])iB", output).groups()
+        assert float(low) <= truth <= float(high) * (1024 if unit == "G" else 1), (truth, output)
+        if truth > 150:
+            assert "corpus is likely" not in output and len(files_in(f"out{number}")) >= 2, output
+
+
 def test_samples_and_parts_keep_an_extension_with_an_underscore():
     text = "".join(f"{n}\n" for n in range(1, 21))
     Path("train.gold_conll").write_text(text)
