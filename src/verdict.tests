@@ -1,4 +1,5 @@
 import ./made_up { ladder, run_of }
+import ./parts
 import ./runs { Ending, Resource }
 
 fn corpus_of(documents: Int) -> Draw { Draw.new(List.filled(documents, Size(99)), 1) }
@@ -73,4 +74,54 @@ test "the search agrees with trying every size" (
   for documents in 1..=100 {
     expect (outlook.verdict(draw.sample(documents)) is :fits) == (documents <= biggest)
   }
+}
+
+type Position = Int where 0 <= it < 400
+type Halvings = Int where 0 <= it <= 20
+
+// 400 short documents, which may differ a little, of which a few are made up to 1 MiB long.
+data Lengths { are_ragged: Bool, first: (Position, Halvings), others: List<(Position, Halvings)> }
+
+fn Lengths.all(self) -> List<Size> {
+  var lengths = List.filled_by(400, n => Size(if @are_ragged { 10 + n % 7 } else { 10 }))
+  for (position, halvings) in [@first] + @others.first_items(4) {
+    lengths[position] = (1 << 20) >> halvings
+  }
+
+  lengths
+}
+
+// A script that keeps 10 MB, and a steady amount for each document and for each byte.
+data Script { for_document: Int, for_byte: Int }
+
+fn Script.memory(self, documents: Size, bytes: Size) -> Amount {
+  1e7 + F64(@for_document * documents + @for_byte * bytes)
+}
+
+// It takes a second for each 100 MB.
+fn Script.run_on(self, sample: Sample) -> Run {
+  memory = @memory(sample.documents, sample.bytes)
+  Run { sample, ending: :completed, seconds: memory / 1e8, memory }
+}
+
+test "steady costs for documents and bytes are in every forecast, however uneven the lengths" (
+  lengths: Lengths,
+  seed: u8,
+) {
+  script = Script { for_document: each(0, 2000, 500_000), for_byte: each(0, 2, 2000) }
+  draw = Draw.new(lengths.all(), seed)
+  full_run = script.run_on(draw.whole())
+  capacity = Capacity { memory: 0.8 * full_run.memory, seconds: none }
+  outlook = Outlook.new(samples.sizes(6, 100).map(n => script.run_on(draw.sample(n))), capacity)
+  for growth in [outlook.time, outlook.memory] {
+    range = growth.range(draw.whole())
+    expect range.low <= full_run.used(growth.resource) <= range.high < F64.infinity()
+  }
+
+  biggest = outlook.biggest_sample(draw) else return
+  expect script.run_on(biggest).memory < capacity.memory
+
+  division = parts.divide(lengths.all(), biggest)
+  seconds = division.sum(part => script.memory(part.documents(), part.bytes) / 1e8)
+  expect parts.total_time(division, outlook.time, draw) >= seconds
 }
