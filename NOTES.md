@@ -15,7 +15,7 @@ None.
 7. My corpus is never changed, and no sample is left on my disk, apart from what I ask to keep. A
    signal that can't be caught may leave the sample behind.
 8. From quick samples, the top of a range always allows for unseen growth with the square of the
-   text.
+   text, or of the documents.
 9. After a failure, I'm told that a sample fits only if one at least as big has completed. A run
    that a limit stopped isn't a failure.
 10. Every document is in exactly one part, whole. A file's parts, joined in name order, are that
@@ -26,6 +26,7 @@ None.
 13. With `--csv`, whatever my script is given, and whatever I keep, begins with the header, and has
     it added only once.
 14. Memory that my script's processes go on holding counts, whichever of them started which.
+15. A steady cost for each document is in the forecast, however uneven their lengths.
 
 ## Other rules that a user would notice
 - In a folder, a document is a file. In a single file it's a line, a paragraph, a CSV row, or the
@@ -70,13 +71,19 @@ None.
 - Limits are checked every 10 ms, or less often for several huge processes, so a run can overshoot.
 - When the command exits, whatever it left in the background is killed.
 - A failed run ends the sampling, and counts as a lower bound too.
-- Curves are fitted to a sample's bytes, not its count of documents. A steeper than linear term is
-  left out of a curve while it's too small to tell from noise.
+- Curves are fitted to a sample's text, which is its bytes plus one for each document. If any two of
+  the corpus's documents differ in length, they're also fitted to its count of documents, and the
+  linear and quadratic ones to both. All of them are tested together, against the one best miss.
+- A curve in both follows either measure, and may add a steady cost for the other. It predicts the
+  span of its own prediction and those in text and in documents, and misses by what's outside that.
+- An unfinished run doesn't rule out a curve in documents while the same curve in text is in the
+  forecast and gives it a top, since the run's longer documents may account for the excess.
+- A steeper than linear term is left out of a curve while it's too small to tell from noise.
 - The samples are *quick* if the largest completed one took less than 0.1 s longer than the
   smallest.
 - The top of a range allows for 10 ms and 0.5 MB of unseen growth, times R − 1, where R is how many
-  times the largest completed sample's text it reaches. From quick samples, that's R² − 1, for both
-  time and memory. Text is counted as bytes, plus one for each document.
+  times the largest completed sample's text or documents it reaches, whichever is more. From quick
+  samples, that's R² − 1, for both time and memory. The report's "times that sample" is R.
 - That allowance is a stated limit. A square of up to 40 ms or 2 MB in the largest quick sample can
   still hide in the noise, and the top can then be as low as a quarter of the truth.
 - A curve's room for error is 5%, plus its miss and another 5% for each doubling beyond the largest

@@ -106,18 +106,24 @@ into the forecast. The range covers them all, and widens the further it has to r
 command has failed, no sample larger than the largest completed one is. A run that a limit stopped
 isn't a failure.
 
+A script's cost may follow the bytes, the number of documents, or both. So if the documents differ
+in length, the curves are also tried *in documents*, and the linear and quadratic ones *in both*.
+Those are listed only if they did well. A curve in both predicts a span, since the smaller samples
+may not show how the cost divides. Where the samples can't tell them apart, the range covers them
+all, so a huge document that no sample has makes it very wide.
+
 A row with `>` is only a lower bound. It can raise the forecast or rule a curve out, but no curve is
 fitted to it.
 
-No forecast can see a cost that only begins beyond the samples, such as one huge document, or a
-corpus that no longer fits in the disk cache. If the range is too wide, raise the limits or
-`--largest`. If the cost leaps from one sample to the next, the range may have no upper end, and it
-helps to set `--smallest` beyond the leap.
+No forecast can see a cost that only begins beyond the samples, such as a document that's far harder
+than its size suggests, or a corpus that no longer fits in the disk cache. If the range is too wide,
+raise the limits or `--largest`. If the cost leaps from one sample to the next, the range may have
+no upper end, and it helps to set `--smallest` beyond the leap.
 
 The samples are *quick* if the largest completed one took less than 0.1 s longer than the smallest.
 They can't tell which growth it is, so the tops of both ranges then allow for 10 ms and 0.5 MB that
-grow with the square of the text. The report says so if the whole corpus has over 10 times the text
-of that largest sample.
+grow with the square of the text, or of the documents. The report says so if the whole corpus has
+over 10 times the text or the documents of that largest sample.
 
 Steep growth can still hide in the noise of a slower script, which is at least 10 ms or 0.5 MB, and
 then a range can be far too low. The same goes for growth that's steeper than cubic, and in quick
@@ -186,24 +192,26 @@ where a proof stops. REVIEWS.md has the known bugs.
 - A range is never below what a run, even a stopped one, used on that sample or a smaller one.
 
 **The forecast covers every good curve.**
-- Given four completed samples, all seven curves are tried. Each miss comes from predicting the
-  largest completed sample from the smaller ones alone.
+- Given four completed samples, all seven curves are tried. Just when the documents differ in
+  length, so are those in documents and in both. Each miss comes from predicting the largest
+  completed sample from the smaller ones alone.
 - A range covers the estimate of every curve whose miss is within 10 points of the best, unless an
-  unfinished run has ruled the curve out. That happens just when the run has used more than the
+  unfinished run has ruled the curve out. That happens only when the run has used more than the
   curve predicts for its sample, by more than the room for error in NOTES.md.
 - If one of those curves, refitted, gives at least half of what the largest completed sample used,
   the range is no wider than those curves, their room for error and the allowance for unseen growth
   make it. Otherwise it has no upper end.
 - *The fitting itself is only tested. So is how often a range holds the truth: at least 9 times in
   10, for six kinds of simulated growth with 3% noise, at 16 times the largest sample. Those
-  documents all have the same length. If a sampled document holds most of the text, and your script
-  has a cost for each document, the range can be far too low.*
+  documents all have the same length.*
+- *That a steady cost for each document and each byte is in the ranges, the biggest sample and the
+  parts' time is only tested, without noise, on corpora with a few documents of up to 1 MiB.*
 - *That the room for error is never negative is checked on every call.*
 
 **Quick samples leave room for steep growth.**
 - From quick samples, a range has no upper end, or its top is above its low end by at least 10 ms or
-  0.5 MB times R² − 1, for a sample with R times the text of the largest completed one. From other
-  samples, it's R − 1.
+  0.5 MB times R² − 1, for a sample with R times the text or the documents of the largest completed
+  one, whichever is more. From other samples, it's R − 1.
 - *That the top then holds the true cost is only tested, without noise, and for a square of up to
   10 ms or 0.5 MB in the largest sample. Turning a sample's bytes and documents into its amount of
   text is only tested too.*

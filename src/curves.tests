@@ -1,13 +1,15 @@
+fn even(size: F64) -> Extent { Extent { text: size, documents: size } }
+
 // Eight sizes that double, up to 128,000.
 fn points_of(cost: fn(F64) -> F64) -> List<Point> {
   List.filled_by(8, step => {
     size = F64(1000 << step)
-    Point { size, cost: cost(size) }
+    Point { size: even(size), cost: cost(size) }
   })
 }
 
 fn recovers(curve: Curve, cost: fn(F64) -> F64) -> Bool {
-  (fit(curve, points_of(cost), 0.01).at(1e8) / cost(1e8)).is_near(1.0, 1e-6)
+  (fit(curve, :text, points_of(cost), 0.01).at(even(1e8)) / cost(1e8)).is_near(1.0, 1e-6)
 }
 
 test "each curve recovers its own formula, far beyond the points" {
@@ -24,12 +26,12 @@ test "each curve recovers its own formula, far beyond the points" {
 
 test "jitter isn't taken for steep growth" {
   points = points_of(n => if n > 100_000.0 { 0.026 } else { 0.02 })
-  expect fit(:cubic, points, 0.01).at(1e8) < 0.03
+  expect fit(:cubic, :text, points, 0.01).at(even(1e8)) < 0.03
 }
 
 test "costs that fall are fitted as flat" {
-  fitted = fit(each(Curve.all), points_of(n => 5.0 - n / 1e5), 0.01)
-  expect fitted.at(1e8) == fitted.at(1.0)
+  fitted = fit(each(Curve.all), :text, points_of(n => 5.0 - n / 1e5), 0.01)
+  expect fitted.at(even(1e8)) == fitted.at(even(1.0))
 }
 
 test "whatever was measured, a fit is finite and never falls" (
@@ -37,11 +39,14 @@ test "whatever was measured, a fit is finite and never falls" (
   first: u32,
   steps: List<(u32, u32)>,
 ) {
-  var points: List<Point> = [Point { size: 1.0, cost: F64(first) }]
+  var points: List<Point> = [Point { size: even(1.0), cost: F64(first) }]
   for (growth, cost) in steps.first_items(6) {
-    points.push(Point { size: points[points.size - 1].size + F64(growth) + 1.0, cost: F64(cost) })
+    points.push(Point {
+      size: even(points[points.size - 1].size.text + F64(growth) + 1.0),
+      cost: F64(cost),
+    })
   }
 
-  fitted = fit(curve, points, 0.01)
-  expect fitted.at(1.0) <= fitted.at(1e6) <= fitted.at(1e17) < F64.infinity()
+  fitted = fit(curve, :text, points, 0.01)
+  expect fitted.at(even(1.0)) <= fitted.at(even(1e6)) <= fitted.at(even(1e17)) < F64.infinity()
 }

@@ -1,5 +1,5 @@
 // Tests each curve on the largest completed sample, and forecasts from those that do well.
-import ./curves { Amount, Curve, Fit, Point }
+import ./curves { Amount, Basis, Curve, Extent, Fit, Point }
 import ./runs { Resource, Run, are_quick, completed_points, lower_bound, size_of }
 import ./samples { Sample }
 
@@ -17,9 +17,10 @@ type Leeway = F64 where it >= 1.0
 
 pub data Candidate {
   curve: Curve,
-  tested_at: F64,     // the size of the largest completed sample
+  basis: Basis,
+  tested_at: Extent,  // the size of the largest completed sample
   measured: Amount,   // what that sample used
-  predicted: Amount,  // for that sample, from the smaller ones alone
+  predicted: Range,   // for that sample, from the smaller ones alone
   miss: Amount,       // how far off that was, as a fraction
   fit: Fit,           // to all of the completed samples
 }
@@ -37,73 +38,130 @@ pub type Forecast {
   pub readonly candidates: List<Candidate>,  // empty if too few samples were completed
 }
 
-// The runs are in order of size.
-pub fn Forecast.new(runs: [Run], resource: Resource) -> Forecast {
+// The runs are in order of size. `is_uneven` is whether the corpus's documents differ in length.
+pub fn Forecast.new(runs: [Run], resource: Resource, is_uneven: Bool = false) -> Forecast {
   claim result.resource == resource and identical(result.runs, runs)
-  claim identical(result.candidates, test_curves(completed_points(runs, resource), resource))
+  claim identical(
+    result.candidates,
+    test_curves(completed_points(runs, resource), resource, is_uneven),
+  )
 
-  Forecast { resource, runs, candidates: test_curves(completed_points(runs, resource), resource) }
+  candidates = test_curves(completed_points(runs, resource), resource, is_uneven)
+  Forecast { resource, runs, candidates }
+}
+
+// Documents of one length are just a measure of the text, so they need no curves of their own. Only
+// the two curves that already have a linear term are tried in both, since the others would then
+// follow the noise.
+fn curves_to_try(is_uneven: Bool) -> List<(Curve, Basis)> {
+  claim every curve: Curve, basis: Basis {
+    result.has((curve, basis)) == match basis {
+      :text => true
+      :documents => is_uneven and curve is not :constant
+      :both => is_uneven and curve is :linear | :quadratic
+    }
+  }
+
+  in_text = Curve.all.map(curve => (curve, Basis.text))
+  if not is_uneven { return in_text }
+
+  in_documents =
+    Curve.all.filter(curve => curve is not :constant).map(curve => (curve, Basis.documents))
+  in_text + in_documents + [(Curve.linear, Basis.both), (Curve.quadratic, Basis.both)]
+}
+
+// What a curve that's fitted to the points expects at `size`. If the points have documents of about
+// one length, they can't tell how a cost in both divides, so it may be anywhere from all of it
+// following the text to all of it following the documents.
+fn predict(curve: Curve, basis: Basis, points: [Point], resolution: F64, size: Extent) -> Range {
+  require points.size >= 1, resolution > 0.0
+
+  claim result.low <= curves.fit(curve, basis, points, resolution).at(size) <= result.high
+  claim basis is :both or result.low == result.high
+
+  own = curves.fit(curve, basis, points, resolution).at(size)
+  if basis is not :both { return Range { low: own, high: own } }
+
+  in_text = curves.fit(curve, :text, points, resolution).at(size)
+  in_documents = curves.fit(curve, :documents, points, resolution).at(size)
+  Range { low: min(own, min(in_text, in_documents)), high: max(own, max(in_text, in_documents)) }
 }
 
 // Whether the candidate was fitted to all the points but the last, and judged by that one alone.
 spec fn was_tested(candidate: Candidate, points: [Point], resolution: F64) -> Bool {
   last = points.last() else return false
   others = points[..points.size - 1]
+  Range { low, high } = candidate.predicted
   candidate.tested_at == last.size
     and candidate.measured == last.cost
     and others.size >= 3
     and resolution > 0.0
-    and candidate.predicted == curves.fit(candidate.curve, others, resolution).at(last.size)
-    and candidate.miss == (candidate.predicted - last.cost).abs() / (last.cost + resolution)
+    and candidate.predicted
+      == predict(candidate.curve, candidate.basis, others, resolution, last.size)
+    and candidate.miss
+      == max(max(low - last.cost, last.cost - high), 0.0) / (last.cost + resolution)
 }
 
-fn test_curves(points: [Point], resource: Resource) -> List<Candidate> {
+fn test_curves(points: [Point], resource: Resource, is_uneven: Bool) -> List<Candidate> {
   // Every curve is tried, as soon as there are four points.
-  claim result.size == if points.size >= 4 { Curve.all.size } else { 0 }
-  claim every i, candidate in result { candidate.curve == Curve.all[i] }
+  claim result.size == if points.size >= 4 { curves_to_try(is_uneven).size } else { 0 }
+  claim every i, candidate in result {
+    (candidate.curve, candidate.basis) == curves_to_try(is_uneven)[i]
+  }
 
   claim every candidate in result { was_tested(candidate, points, resource.resolution) }
   claim every candidate in result {
-    identical(candidate.fit, curves.fit(candidate.curve, points, resource.resolution))
+    identical(
+      candidate.fit,
+      curves.fit(candidate.curve, candidate.basis, points, resource.resolution),
+    )
   }
 
   if points.size < samples_needed { return [] }
 
   smaller = points[..points.size - 1]
-  largest = points[points.size - 1]
-  Curve.all.map(curve => {
-    predicted = curves.fit(curve, smaller, resource.resolution).at(largest.size)
-    miss = (predicted - largest.cost).abs() / (largest.cost + resource.resolution)
-    fit = curves.fit(curve, points, resource.resolution)
-    Candidate { curve, tested_at: largest.size, measured: largest.cost, predicted, miss, fit }
+  Point { size, cost } = points[points.size - 1]
+  curves_to_try(is_uneven).map(((curve, basis)) => {
+    predicted = predict(curve, basis, smaller, resource.resolution, size)
+    error = max(max(predicted.low - cost, cost - predicted.high), 0.0)
+    miss = error / (cost + resource.resolution)
+    fit = curves.fit(curve, basis, points, resource.resolution)
+    Candidate { curve, basis, tested_at: size, measured: cost, predicted, miss, fit }
   })
 }
 
 // What the largest sample cost has no say in what's predicted for it.
-pub proof fn prediction_is_blind(one: [Point], other: [Point], resource: Resource) {
+pub proof fn prediction_is_blind(
+  one: [Point],
+  other: [Point],
+  resource: Resource,
+  is_uneven: Bool,
+) {
   require one.size == other.size >= 1
   require identical(one[..one.size - 1], other[..other.size - 1])
   require identical(one[one.size - 1].size, other[other.size - 1].size)
 
-  claim if test_curves(one, resource) returns first
-      and test_curves(other, resource) returns second {
+  claim if test_curves(one, resource, is_uneven) returns first
+      and test_curves(other, resource, is_uneven) returns second {
     every i, candidate in first { candidate.predicted == second[i].predicted }
   }
 }
 
 // An unfinished run changes no curve, prediction or miss, whatever it had used.
-pub proof fn unfinished_run_changes_no_curve(all: [Run], resource: Resource) {
+pub proof fn unfinished_run_changes_no_curve(all: [Run], resource: Resource, is_uneven: Bool) {
   require all.last() is some(last) and last.ending is not :completed
 
-  claim if Forecast.new(all, resource) returns with_it
-      and Forecast.new(all[..all.size - 1], resource) returns without_it {
+  claim if Forecast.new(all, resource, is_uneven) returns with_it
+      and Forecast.new(all[..all.size - 1], resource, is_uneven) returns without_it {
     identical(with_it.candidates, without_it.candidates)
   }
 }
 
 // How many times as large a sample is as the one that the curve was tested on, or 1 if it's
 // smaller.
-fn Candidate.reach(self, sample: Sample) -> F64 { max(size_of(sample) / @tested_at, 1.0) }
+fn Candidate.reach(self, sample: Sample) -> F64 {
+  max(size_of(sample).times(@tested_at, @basis), 1.0)
+}
 
 // The factor by which the curve may be wrong for a sample. Its miss came from looking one doubling
 // ahead, so it's counted again for each doubling from there to the sample.
@@ -115,7 +173,15 @@ fn Candidate.leeway(self, sample: Sample) -> Leeway {
 
 // 5%, and then the miss and another 5% for each doubling beyond the tested sample.
 spec fn allowed_error(candidate: Candidate, sample: Sample) -> F64 {
-  doublings = max(size_of(sample) / candidate.tested_at, 1.0).log2()
+  in_text = size_of(sample).text / candidate.tested_at.text
+  in_documents = size_of(sample).documents / candidate.tested_at.documents
+  times = match candidate.basis {
+    :text => in_text
+    :documents => in_documents
+    :both => max(in_text, in_documents)
+  }
+
+  doublings = max(times, 1.0).log2()
   1.05 + (candidate.miss + 0.05) * doublings
 }
 
@@ -155,12 +221,31 @@ spec fn Forecast.fits_well(self, candidate: Candidate) -> Bool {
   every other in @candidates { candidate.miss <= other.miss + 0.1 }
 }
 
+fn Forecast.is_worse(self, candidate: Candidate) -> Bool {
+  claim result == not @fits_well(candidate)
+
+  @candidates.any(other => candidate.miss > other.miss + tie)
+}
+
 pub fn Forecast.standing(self, candidate: Candidate) -> Standing {
   claim (result == :worse) == not @fits_well(candidate)
-  claim (result == :covered) == (@fits_well(candidate) and not @has_outgrown(candidate))
+  claim (result == :covered)
+    == (@fits_well(candidate) and (not @has_outgrown(candidate) or @may_be_part(candidate)))
 
-  if @candidates.any(other => candidate.miss > other.miss + tie) { return :worse }
-  if @has_outgrown(candidate) { :outgrown } else { :covered }
+  if @is_worse(candidate) { return :worse }
+  if @has_outgrown(candidate) and not @may_be_part(candidate) { :outgrown } else { :covered }
+}
+
+// A run that outgrew a curve in documents may have spent the rest on its longer documents, if the
+// same curve in text still stands. The true cost is then somewhere between the two.
+fn Forecast.may_be_part(self, candidate: Candidate) -> Bool {
+  candidate.basis is :documents and @candidates.any(other => {
+    other.basis is :text
+      and other.curve == candidate.curve
+      and not @is_worse(other)
+      and not @has_outgrown(other)
+      and @comes_near(other)
+  })
 }
 
 // Whether the curve gives at least half of what the largest completed sample used, now that it has
@@ -190,11 +275,12 @@ spec fn were_quick(runs: [Run]) -> Bool {
   completed.size >= 1 and completed[completed.size - 1].seconds - completed[0].seconds < 0.0999995
 }
 
-// 10 ms or 0.5 MB, times R - 1, where the sample has R times the text of the largest completed one.
-// From quick samples, it's R² - 1.
+// 10 ms or 0.5 MB, times R - 1, where the sample has R times the text or the documents of the
+// largest completed one, whichever is more. From quick samples, it's R² - 1.
 spec fn Forecast.allowance(self, sample: Sample) -> F64 {
   largest = @runs.filter(run => run.ending is :completed).last() else return 0.0
-  times = max(size_of(sample) / size_of(largest.sample), 1.0)
+  (size, tested) = (size_of(sample), size_of(largest.sample))
+  times = max(max(size.text / tested.text, size.documents / tested.documents), 1.0)
   unit = if @resource is :time { 0.01 } else { 500_000.0 }
   unit * if were_quick(@runs) { times * times - 1.0 } else { times - 1.0 }
 }
@@ -315,7 +401,7 @@ fn Forecast.unseen_growth(self, sample: Sample) -> Amount {
   claim identical(result, @allowance(sample))
 
   largest = @runs.last_where(run => run.ending is :completed) else panic("curves need runs")
-  reach = max(size_of(sample) / size_of(largest.sample), 1.0)
+  reach = max(size_of(sample).times(size_of(largest.sample), :both), 1.0)
   growth = if are_quick(@runs) { reach * reach } else { reach }
   @resource.resolution * (growth - 1.0)
 }

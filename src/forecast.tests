@@ -26,7 +26,8 @@ test "quadratic growth is found while the linear part is still the larger" {
 test "the largest sample has no say in its own prediction" {
   forecast = Forecast.new(timed(n => if n > 10_000.0 { 99.0 } else { n / 1000.0 }), :time)
   linear = forecast.candidates[Int(Curve.linear)]
-  expect linear.predicted.is_near(12.8, 1e-6) and linear.miss.is_near(0.87, 0.01)
+  expect linear.predicted.low == linear.predicted.high
+  expect linear.predicted.low.is_near(12.8, 1e-6) and linear.miss.is_near(0.87, 0.01)
 }
 
 // A wobble of 0.4 MB could be linear growth, which would come to 60 MB. As a cubic it'd be 1.5 TB.
@@ -219,3 +220,63 @@ expect holds_what_is_allowed_for(
   :memory,
   4,
 )
+
+fn uneven(all_runs: [Run]) -> Forecast { Forecast.new(all_runs, :time, is_uneven: true) }
+
+// The runs, with a document of 100 MB in those that have at least `from` documents.
+fn with_long_document(from: Size, seconds: fn(F64, F64) -> F64) -> List<Run> {
+  timed(_ => 0.0).map(run => {
+    Sample { documents, bytes } = run.sample
+    sample = Sample {
+      documents,
+      bytes: if documents >= from { bytes + 100_000_000 } else { bytes },
+    }
+
+    Run { ..run, sample, seconds: seconds(F64(documents), F64(sample.bytes)) }
+  })
+}
+
+test "documents have curves of their own only if they differ in length" {
+  even = Forecast.new(timed(n => n / 1000.0), :time).candidates
+  expect even.map(each => (each.curve, each.basis)) == Curve.all.map(curve => (curve, Basis.text))
+  expect uneven(timed(n => n / 1000.0)).candidates[..even.size] == even
+}
+
+// The whole corpus has 4 times the documents, and another long one.
+test "wherever a long document joins the samples, the range holds the true cost, and its top is near" {
+  (for_document, for_pair, for_byte) =
+    each((1e-3, 0.0, 0.0), (0.0, 0.0, 1e-7), (1e-3, 0.0, 1e-7), (0.0, 1e-7, 0.0), (0.0, 1e-7, 1e-8))
+  all_runs = with_long_document(
+    each(200, 3200, 12_800),
+    (n, bytes) => 0.05 + for_document * n + for_pair * n * n + for_byte * bytes,
+  )
+
+  full = Sample { documents: 51_200, bytes: 51_200 * 99 + 200_000_000 }
+  truth =
+    0.05 + for_document * 51_200.0 + for_pair * 51_200.0 * 51_200.0 + for_byte * F64(full.bytes)
+  range = uneven(all_runs).range(full)
+  expect range.low <= truth <= range.high < 6.0 * truth
+}
+
+test "the range covers documents and bytes while the samples can't tell them apart" {
+  full = Sample { documents: 51_200, bytes: 12_800 * 100 * 40 - 51_200 }
+  range = uneven(timed(n => n / 1000.0)).range(full)
+  expect range.low < 4.0 * 12.8 and 40.0 * 12.8 < range.high
+}
+
+// The 12.8 s may be nearly all for documents, and the 60 s nearly all for bytes.
+test "a stopped run on longer documents doesn't rule out a cost for each document" {
+  stopped = run_of(25_600, :stopped(:time), 60.0, 1e7)
+  longer = Run { ..stopped, sample: Sample { documents: 25_600, bytes: 200_000_000 } }
+  full = Sample { documents: 51_200, bytes: 210_000_000 }
+  range = uneven(timed(n => n / 1000.0) + [longer]).range(full)
+  expect range.low == 60.0 and 2100.0 < range.high < F64.infinity()
+  expect uneven(timed(n => n / 1000.0) + [stopped]).range(full).high == F64.infinity()
+}
+
+// A quarter of the documents have nearly all of the text.
+test "growth that was too slight to measure is allowed for in documents too" {
+  all_runs = with_long_document(100, (_, _) => 1.0)
+  full = Sample { documents: 51_200, bytes: 51_200 * 99 + 100_000_000 }
+  expect uneven(all_runs).range(full).high > 1.0 + 15.0 * 0.01
+}

@@ -210,7 +210,21 @@ test "one long document doesn't hide a cost for each document" with scenarios {
     write_file("notes.txt", notes.join(""))
     flags = "--machine-memory 300M --deadline 1.5s"
     report = run_command("{flags} notes.txt each \{sample}").stdout
-    expect not report.contains("The whole corpus is likely to fit")
+    expect report.contains(
+      "\n  linear in documents               550 ms    0%         2.0 s  in the"
+    )
+    expect report.contains(
+      "\n  linear in both          371 ms to 550 ms    0%         2.0 s  in the"
+    )
+    expect report.ends_with("""
+      Forecast for the whole corpus, 4.0 times that sample:
+        time    1.8 s to 3.4 s
+        memory  340 MiB to 643 MiB
+
+      The whole corpus is unlikely to fit in 300 MiB of memory and 1.5 s.
+      Biggest sample likely to fit: 2,088 documents (1.9 MiB).
+
+      """)
   })
 }
 

@@ -1,8 +1,8 @@
 // Words the results for the user.
 import printf
 import unicode
-import ./curves { Amount }
-import ./forecast { Forecast, Standing }
+import ./curves { Amount, Basis }
+import ./forecast { Forecast, Range, Standing }
 import ./meter { Limits }
 import ./parts { Part }
 import ./runs { Resource, Run }
@@ -96,7 +96,7 @@ fn needs(outlook: Outlook, whole: Sample) -> Text {
   }
 
   largest = outlook.runs.last_where(run => run.ending is :completed) else panic("curves need runs")
-  reach = runs.size_of(whole) / runs.size_of(largest.sample)
+  reach = runs.size_of(whole).times(runs.size_of(largest.sample), :both)
   title = "Forecast for the whole corpus, {number_text(reach)} times that sample:"
   remark = if runs.are_quick(outlook.runs) and reach > 10.0 { quick_remark } else { "" }
   curve_table(outlook.time, largest, whole)
@@ -117,10 +117,11 @@ fn curve_table(growth: Forecast, largest: Run, whole: Sample) -> Text {
   resource = growth.resource
   var rows: List<List<Text>> = [["", "curve", "predicted", "miss", "whole corpus"]]
   for candidate in growth.candidates {
+    if candidate.basis is not :text and growth.standing(candidate) is :worse { continue }
     rows.push([
       "",
-      candidate.curve.title,
-      amount_text(candidate.predicted, resource),
+      "{candidate.curve.title}{basis_text(candidate.basis)}",
+      prediction_text(candidate.predicted, resource),
       "{(candidate.miss * 100.0).to_fixed(0)}%",
       amount_text(growth.estimate(candidate, whole), resource),
       standing_text(growth.standing(candidate)),
@@ -130,6 +131,17 @@ fn curve_table(growth: Forecast, largest: Run, whole: Sample) -> Text {
   measured = amount_text(largest.used(resource), resource)
   "\nPredicting the {resource} for {sample_text(largest.sample)}, which was {measured}:\n"
     + unicode.format_table(rows, [:left, :left, :right, :right, :right])
+}
+
+table basis_text(basis: Basis) -> Str {
+  :text      => ""
+  :documents => " in documents"
+  :both      => " in both"
+}
+
+fn prediction_text(predicted: Range, resource: Resource) -> Text {
+  (low, high) = (amount_text(predicted.low, resource), amount_text(predicted.high, resource))
+  if low == high { low } else { "{low} to {high}" }
 }
 
 table standing_text(standing: Standing) -> Str {

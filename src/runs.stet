@@ -1,5 +1,5 @@
 // What's known about a run of the command on one sample.
-import ./curves { Amount, Point }
+import ./curves { Amount, Extent, Point }
 import ./samples { Sample }
 
 // `resolution` is the smallest difference that means anything, in seconds or bytes.
@@ -22,9 +22,10 @@ pub fn Run.used(self, resource: Resource) -> Amount {
   }
 }
 
-// Curves are fitted to bytes, since documents vary in length. Each document adds one, so that a
-// sample grows even by an empty file.
-pub fn size_of(sample: Sample) -> F64 { F64(sample.bytes + sample.documents) }
+// Each document adds one to the text, so that a sample grows even by an empty file.
+pub fn size_of(sample: Sample) -> Extent {
+  Extent { text: F64(sample.bytes + sample.documents), documents: F64(sample.documents) }
+}
 
 // The measurements that a curve may be fitted to.
 pub fn completed_points(runs: [Run], resource: Resource) -> List<Point> {

@@ -17,10 +17,12 @@ pub spec fn bytes_of(positions: [Int], lengths: [Size]) -> Int {
 pub type Draw {
   order: List<Int>,
   bytes_before: List<Size>,  // for each n, the size of the first n documents in `order`
+  pub readonly is_uneven: Bool,  // whether any two documents differ in length
   pub readonly lengths: ProofOnly<List<Size>>,  // of each document, in the corpus's order
 }
   claim is_permutation(@order, range_list(0, @order.size))
   claim @bytes_before.size == @order.size + 1 and @lengths.size == @order.size
+  claim @is_uneven == any length in @lengths { length != @lengths[0] }
   claim every n, bytes in @bytes_before { bytes == bytes_of(@order[..n], @lengths) }
 
 pub fn Draw.new(document_bytes: [Size], seed: Int) -> Draw {
@@ -35,7 +37,8 @@ pub fn Draw.new(document_bytes: [Size], seed: Int) -> Draw {
     bytes_before.push(bytes_before[drawn] + document_bytes[position])
   }
 
-  Draw { order, bytes_before, lengths: proof_only(document_bytes) }
+  is_uneven = document_bytes.any(length => length != document_bytes[0])
+  Draw { order, bytes_before, is_uneven, lengths: proof_only(document_bytes) }
 }
 
 // The number of documents in the whole corpus.

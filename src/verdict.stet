@@ -19,12 +19,14 @@ pub type Outlook {
   claim identical(@time.runs, @runs) and @time.resource == :time
   claim identical(@memory.runs, @runs) and @memory.resource == :memory
 
-pub fn Outlook.new(runs: [Run], capacity: Capacity) -> Outlook {
+pub fn Outlook.new(runs: [Run], capacity: Capacity, is_uneven: Bool) -> Outlook {
   claim identical(result.runs, runs) and identical(result.capacity, capacity)
-  claim identical(result.time, Forecast.new(runs, :time))
-  claim identical(result.memory, Forecast.new(runs, :memory))
+  claim identical(result.time, Forecast.new(runs, :time, is_uneven))
+  claim identical(result.memory, Forecast.new(runs, :memory, is_uneven))
 
-  Outlook { runs, capacity, time: Forecast.new(runs, :time), memory: Forecast.new(runs, :memory) }
+  time = Forecast.new(runs, :time, is_uneven)
+  memory = Forecast.new(runs, :memory, is_uneven)
+  Outlook { runs, capacity, time, memory }
 }
 
 pub fn Outlook.has_curves(self) -> Bool { not @time.candidates.is_empty() }
