@@ -138,7 +138,8 @@ Both options act after the report, even if the command failed, and run it no fur
 `--save-sample` writes the biggest sample just as the command would be given it. `--split` then
 writes the whole corpus as `part-1`, `part-2` and so on, with leading zeros where they're needed and
 the corpus's extension. Each part takes as many consecutive documents as it can, with no more
-documents and no more bytes than the biggest sample. A folder's sample and parts are folders.
+documents and no more bytes than the biggest sample. A folder's sample and parts are folders. Here and
+in the samples, an extension is kept only if it's made of ASCII letters, digits, `_` and `-`.
 
     Saved the sample to sample.txt.
     Wrote 12 parts to parts.
@@ -157,10 +158,51 @@ That's checked before any run. It appears only when it's complete, and never rep
 still not fit. **A script that compares documents won't compare them across parts,** so its results
 on the parts may not add up to its result on the corpus.
 
+## Limits
+
+None of these gets a warning, unless it says so.
+
+**The corpus**
+- **Other kinds of CSV aren't understood.** A quoted cell with a line break may be cut if the
+  separator is `|` or a comma and a space, or if a quote is written `\"`. Export the file again with
+  commas and `""`. A first line of `sep=;` is taken for the header, so remove it with `tail -n +2`.
+  A file whose lines end in a carriage return alone is refused, so convert it with `tr '\r' '\n'`.
+- **A row of tabs alone is a blank line.** It isn't counted, and goes with the row before it.
+  Straight after the header, it's copied into every sample and part. To make it a row, write its
+  first cell as `""`.
+- **A marker that follows a byte order mark is missed,** as when files from Windows are joined by
+  `cat`. Remove the marks first.
+- **A folder's hidden files and folders are left out** of the count, the samples and the parts.
+  Rename them if they're documents, and don't keep the parts as your only copy.
+- **An edit to a folder's file isn't noticed if it keeps the size.** Leave the corpus alone until
+  the program ends.
+- **A corpus that's linked from the temporary folder is refused,** as "access is denied". That's a
+  link in `/tmp` or `$TMPDIR` that leads out of it. Give the real path, as `"$(realpath corpus)"`,
+  and ignore the advice about package.stet.
+
+**The command**
+- **A shell line that names the corpus isn't noticed.** `sh -c 'wc corpus.txt'` reads all of it in
+  every run, so the report isn't about the samples. Write `sh -c 'wc "$1"' sh {sample}`.
+- **Work that's left in the background is killed** when the command exits, and the run counts as
+  completed, so the forecast is too low. End the script with `wait`.
+- **A slow first run sets a floor for every forecast.** A run of 2 s or more isn't repeated, so a
+  cold start can make the corpus seem not to fit a deadline. Run your script once beforehand.
+
+**The forecast**
+- **Memory that grows in steps can end above the range,** as a table of word counts does when it
+  doubles. Leave room for a step by giving a lower `--machine-memory`, or raise `--largest`.
+- **Steep growth can hide behind a few long documents.** They may be too few to show that a cost
+  grows faster than their bytes, or their cost may mask one that's steeper than the square of the
+  documents. The range can then be too low. Raise `--largest`, or try them apart from the rest.
+
+**What's kept**
+- **It has the permissions of any new file,** even if the corpus is private. To keep it private, run
+  `umask 077` first.
+
 ## What's proved, and what's tested
 
 Each of these is proved for every input, unless the program panics first. The words in italics say
-where a proof stops. REVIEWS.md has the known bugs.
+where a proof stops.
 
 **No document is cut.**
 - A single file is divided wherever a line, a paragraph, a marked document or a CSV row begins, and
@@ -171,6 +213,7 @@ where a proof stops. REVIEWS.md has the known bugs.
 - A CSV file that ends inside quotes is never accepted. No other is refused for its quotes, and the
   line that's named is the one on which that cell opens.
 - A file in which no line starts with the marker is never accepted, and no other is refused for it.
+  *That the marker has the bytes that you typed is only tested.*
 - What's written for a sample is any header, once, then the chosen documents, whole, in order, and
   nothing else. For a folder, it's the whole of each chosen file, under the same name.
 - A document's size is that of its own bytes, without the header.
@@ -233,7 +276,8 @@ where a proof stops. REVIEWS.md has the known bugs.
 - It's started as a tree of processes that end together, and the first reading that's over a limit
   is followed by a kill. It counts as completed only if it exits with 0 by itself.
 - *Taking the readings, handing them to that check, how often that's done, and that every process
-  then dies are only tested.*
+  then dies are only tested. So is that every process counts, whichever started it, and that shared
+  pages count once.*
 
 **Every document is in exactly one part, and the parts are no bigger than the sample.**
 - The parts follow one another from the first document to the last. Each has as many as it can, with

@@ -1,5 +1,7 @@
 # Reviews
 
+Each is a record of the program as it was then. What still stands is under Limits in README.md.
+
 ## 2027-01-07, of a1c504a
 
 Three bugs were seen in the built program. No code was changed.
