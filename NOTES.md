@@ -1,12 +1,14 @@
 # Notes
 
 ## Open questions about the spec
-None.
+- **Should a marker match after a byte order mark on the first line?** The ticket says byte for
+  byte, so it doesn't. A file whose only marker is there is refused. So are files from Windows that
+  were joined by `cat`, which would otherwise be one document.
 
 ## Rules that must always hold
 1. Each sample contains every document from the smaller samples, and none twice.
 2. No document is cut, or run together with another. That goes for a CSV row, whatever its cells
-   say.
+   say. A row of tabs alone is taken for a blank line, which the owner has accepted as a limit.
 3. A run that a limit stopped counts only as a lower bound: no curve is fitted to it, and no
    forecast for a sample at least as big is below it.
 4. When several curves fit about equally well, the forecast covers all of them.
@@ -40,8 +42,8 @@ None.
   report counts. A sample keeps the subfolders and names of its files.
 - In a file, blank lines belong to the document before them. Text before the first `--starts-with`
   marker is a document like any other, so a header isn't in every sample.
-- A marker is missed after a byte order mark, even on the first line. One that starts only the first
-  line gives one document. A blank file is refused as having no documents, whatever the marker.
+- A marker that starts only the first line gives one document. A blank file is refused as having no
+  documents, whatever the marker.
 - With `--csv`, the header is the first row that isn't blank, with the blank lines around it and any
   byte order mark. It's in no count of documents or bytes, but it does count toward the room that a
   sample needs in the temporary folder. A later row that repeats it is a document like any other.
@@ -65,7 +67,7 @@ None.
   shared pages counted once, and is never measured as less than about 2 MB in a completed run. A
   process that hides its pages, as a set-user-ID one does, has its shared ones counted in full.
 - A child of `vfork` adds nothing while it borrows its parent's pages. They count for both if the
-  parent's OOM score is 0, and so do those of a process that's made by `clone` with `CLONE_VM` alone.
+  parent's OOM score is 0, and so do those of a process that `clone` makes with `CLONE_VM` alone.
 - A mapped file counts as memory, though Linux could drop its pages. A file that's held in RAM but
   isn't mapped, as in /dev/shm or a memfd, doesn't count, even against the limit.
 - Limits are checked every 10 ms, or less often for several huge processes, so a run can overshoot.

@@ -17,28 +17,31 @@ The last command compares all pairs, so its report looks something like this:
 
       documents        text        time      memory
             ...
-          1,280     9.3 KiB      151 ms     2.8 MiB
-          2,560    18.6 KiB      619 ms     2.9 MiB
+          1,280     9.3 KiB      162 ms     2.8 MiB
+          2,560    18.6 KiB      645 ms     2.8 MiB
           5,120    37.2 KiB      >2.0 s    >2.9 MiB  stopped by the time limit
 
-    Predicting the time for 2,560 documents (18.6 KiB), which was 619 ms:
-      curve        predicted  miss  whole corpus
-      constant          6 ms   97%         2.0 s
-      square root      41 ms   92%         2.0 s
-      linear          149 ms   75%       2.3 min
-      n log n         188 ms   68%       5.0 min
-      quadratic       616 ms    0%      4.4 days  in the forecast
-      cubic            1.3 s  111%    11.0 years
-      power law       594 ms    4%      4.4 days  in the forecast
+    Predicting the time for 2,560 documents (18.6 KiB), which was 645 ms:
+      curve                          predicted  miss  whole corpus
+      constant                            6 ms   98%         2.0 s
+      square root                        39 ms   92%         2.0 s
+      linear                            138 ms   77%       2.2 min
+      n log n                           173 ms   72%       4.6 min
+      quadratic                         596 ms    7%      4.4 days  in the forecast
+      cubic                              1.4 s  112%    11.5 years
+      power law                         736 ms   14%     10.3 days  in the forecast
+      quadratic in documents            595 ms    8%      4.4 days  in the forecast
+      power law in documents            736 ms   14%     10.3 days  in the forecast
+      quadratic in both       595 ms to 596 ms    7%      4.4 days  in the forecast
 
     ...
 
     Forecast for the whole corpus, 783 times that sample:
-      time    2.3 days to 8.3 days
-      memory  2.9 MiB to 709 MiB
+      time    46.4 h to 29.7 days
+      memory  2.9 MiB to 597 MiB
 
-    The whole corpus is unlikely to fit in 23.0 GiB of memory and 8.0 h.
-    Biggest sample likely to fit: 422,559 documents (3.0 MiB).
+    The whole corpus is unlikely to fit in 23.2 GiB of memory and 8.0 h.
+    Biggest sample likely to fit: 266,181 documents (1.9 MiB).
 
 ## Using it
 
@@ -138,8 +141,8 @@ Both options act after the report, even if the command failed, and run it no fur
 `--save-sample` writes the biggest sample just as the command would be given it. `--split` then
 writes the whole corpus as `part-1`, `part-2` and so on, with leading zeros where they're needed and
 the corpus's extension. Each part takes as many consecutive documents as it can, with no more
-documents and no more bytes than the biggest sample. A folder's sample and parts are folders. Here and
-in the samples, an extension is kept only if it's made of ASCII letters, digits, `_` and `-`.
+documents and no more bytes than the biggest sample. A folder's sample and parts are folders. Here
+and in the samples, an extension is kept only if it's made of ASCII letters, digits, `_` and `-`.
 
     Saved the sample to sample.txt.
     Wrote 12 parts to parts.

@@ -243,7 +243,7 @@ test "documents have curves of their own only if they differ in length" {
 }
 
 // The whole corpus has 4 times the documents, and another long one.
-test "wherever a long document joins the samples, the range holds the true cost, and its top is near" {
+test "wherever a long document joins the samples, the range holds the truth and its top is near" {
   (for_document, for_pair, for_byte) =
     each((1e-3, 0.0, 0.0), (0.0, 0.0, 1e-7), (1e-3, 0.0, 1e-7), (0.0, 1e-7, 0.0), (0.0, 1e-7, 1e-8))
   all_runs = with_long_document(
