@@ -1,7 +1,6 @@
 #!/usr/bin/env python3
 """Runs the built program with --save-sample, --split and --csv, on a real disk and with signals."""
 import csv
-import ctypes
 import io
 import os
 import random
@@ -13,10 +12,8 @@ import sys
 import time
 from pathlib import Path
 
-TOP = Path.cwd()
-SCRATCH = TOP / "scratch"
-SCRATCH.mkdir()
-os.environ["TMPDIR"] = str(SCRATCH)
+from harness import run_tests, willitfit
+
 NUMBERS = [f"{n:04}\n" for n in range(1, 1001)]
 TEXTS = {
     "a/1.txt": "uno.\n",
@@ -28,22 +25,6 @@ TEXTS = {
 }
 BOTH = ["--save-sample", "keep", "--split", "parts"]
 ONE_RUN = ["--smallest", "100", "--largest", "100"]
-
-
-def drop_privileges():
-    """Makes permissions apply to the next program, even if the tests are run by root."""
-    pr_capbset_drop = 24
-    for capability in range(64):
-        ctypes.CDLL(None).prctl(pr_capbset_drop, capability, 0, 0, 0)
-
-
-def willitfit(*arguments, code, error="", memory="1G", before_start=drop_privileges):
-    command = [os.environ["PROGRAM"], "--machine-memory", memory, *arguments]
-    result = subprocess.run(command, capture_output=True, text=True, preexec_fn=before_start)
-    assert result.returncode == code, result
-    assert error in result.stderr and bool(error) == bool(result.stderr), result
-    assert not list(SCRATCH.iterdir()), "a sample was left behind"
-    return result.stdout
 
 
 def after_report(output):
@@ -367,13 +348,5 @@ def test_the_next_run_removes_what_a_kill_left():
         assert new_names() == []
 
 
-for name, test in list(globals().items()):
-    if name.startswith("test_"):
-        print(name, flush=True)
-        (TOP / name / "texts/a").mkdir(parents=True)
-        os.chdir(TOP / name)
-        Path("n.txt").write_text("".join(NUMBERS))
-        for document, text in TEXTS.items():
-            Path("texts", document).write_text(text)
-
-        test()
+FILES = {"n.txt": "".join(NUMBERS), **{f"texts/{name}": text for name, text in TEXTS.items()}}
+run_tests(globals(), FILES)

@@ -1,6 +1,5 @@
 #!/usr/bin/env python3
 """Runs the built program on real commands, for what only the operating system can show."""
-import ctypes
 import json
 import os
 import random
@@ -13,15 +12,12 @@ import sys
 import time
 from pathlib import Path
 
-SCRATCH = Path("scratch").resolve()
-SCRATCH.mkdir()
-os.environ["TMPDIR"] = str(SCRATCH)
+from harness import SCRATCH, run_tests, willitfit
+
 resource.setrlimit(resource.RLIMIT_CORE, (0, 0))  # SIGQUIT would dump core.
 LINES = [f"document {n} {'word ' * (n % 7)}\n" for n in range(2000)]
-Path("news.txt").write_text("".join(LINES))
+FILES = {"news.txt": "".join(LINES), "n.txt": "".join(f"{n}\n" for n in range(1, 20_001))}
 ONE_SAMPLE = ["--smallest", "5", "--largest", "5", "news.txt"]
-Path("n.txt").write_text("".join(f"{n}\n" for n in range(1, 20_001)))
-NUMBERS = ["--machine-memory", "1G", "n.txt"]
 QUICK_REMARK = (
     "The samples ran too quickly to show steep growth, so the ranges allow for it. "
     "Larger samples would narrow them.\n"
@@ -30,21 +26,6 @@ QUICK_REMARK = (
 
 def python(code, *arguments):
     return [sys.executable, "-S", "-c", "import os, sys, time\n" + code, *arguments]
-
-
-def drop_privileges():
-    """Makes permissions apply to the next program, even if the tests are run by root."""
-    pr_capbset_drop = 24
-    for capability in range(64):
-        ctypes.CDLL(None).prctl(pr_capbset_drop, capability, 0, 0, 0)
-
-
-def willitfit(*arguments, code):
-    command = [os.environ["PROGRAM"], *arguments]
-    result = subprocess.run(command, capture_output=True, text=True, preexec_fn=drop_privileges)
-    assert result.returncode == code and not result.stderr, result
-    assert not list(SCRATCH.iterdir()), "a sample was left behind"
-    return result.stdout
 
 
 def mebibytes_needed(report):
@@ -62,7 +43,7 @@ def assert_gone(pid_file):
 
 def test_samples_of_a_file_are_nested_and_whole():
     record = "import json; print(json.dumps(sys.stdin.readlines()), file=open('seen', 'a'))"
-    willitfit("news.txt", *python(record), code=0)
+    willitfit("news.txt", *python(record), memory=None, code=0)
     seen = [json.loads(line) for line in open("seen")]
     assert sorted({len(sample) for sample in seen}) == [10, 20, 40, 80, 160, 320, 500]
     for smaller, larger in zip(seen, seen[1:]):
@@ -266,7 +247,7 @@ def test_the_command_does_not_outlive_a_tool_that_is_killed():
 
 
 def test_pressing_ctrl_c_again_does_not_cut_the_removal_short():
-    litter = "cd scratch/willitfit-*; seq 40000 | xargs mkdir; cd ../..; sleep 100"
+    litter = '(cd "$TMPDIR"/willitfit-* && seq 40000 | xargs mkdir) || exit; sleep 100'
     tool = start_and_wait_for_command(litter, lambda: signal.signal(signal.SIGINT, signal.SIG_DFL))
     while tool.poll() is None:
         tool.send_signal(signal.SIGINT)
@@ -295,7 +276,7 @@ def test_memory_is_forecast_for_two_million_documents():
         file.writelines(f"document {n:07}\n" for n in range(2_000_000))
 
     hoard = "held = b'x' * (4096 * len(sys.stdin.readlines()))"
-    options = ["--smallest", "500", "--largest", "32000", "--machine-memory", "1G", "big.txt"]
+    options = ["--smallest", "500", "--largest", "32000", "big.txt"]
     report = willitfit(*options, *python(hoard), code=0)
     assert float(re.search(r" 500 .* ([\d.]+) MiB\n", report)[1]) < 25, report
 
@@ -309,7 +290,7 @@ def test_memory_is_forecast_for_two_million_documents():
 # The whole corpus takes about a minute.
 def test_quick_samples_do_not_promise_that_all_pairs_are_compared_in_time():
     pairs = "{ n[NR] = $1 } END { for (a in n) for (b in n) s += n[a] < n[b] }"
-    report = willitfit("--largest", "100", "--deadline", "10s", *NUMBERS, "awk", pairs, code=0)
+    report = willitfit("--largest", "100", "--deadline", "10s", "n.txt", "awk", pairs, code=0)
     assert float(re.search(r"time .* to ([\d.]+) min\n", report)[1]) > 6, report
     assert QUICK_REMARK in report and "may or may not fit" in report, report
     assert 100 <= biggest_sample(report) <= 3300, report
@@ -318,37 +299,34 @@ def test_quick_samples_do_not_promise_that_all_pairs_are_compared_in_time():
 # The whole corpus needs 1.5 GiB.
 def test_quick_samples_do_not_promise_that_a_table_of_all_pairs_fits():
     table = '$n++ while <STDIN>; $t = "x" x (4 * $n * $n)'
-    report = willitfit("--largest", "100", *NUMBERS, "perl", "-e", table, code=0)
+    report = willitfit("--largest", "100", "n.txt", "perl", "-e", table, code=0)
     assert float(re.search(r"memory .* to ([\d.]+) GiB\n", report)[1]) > 18, report
     assert QUICK_REMARK in report and "may or may not fit" in report, report
     assert 100 <= biggest_sample(report) <= 4800, report
 
 
 def test_quick_samples_that_reach_a_quarter_of_the_corpus_can_promise_a_fit():
-    report = willitfit("--deadline", "10s", *NUMBERS, "wc", code=0)
+    report = willitfit("--deadline", "10s", "n.txt", "wc", code=0)
     assert QUICK_REMARK not in report and biggest_sample(report) == 20_000, report
 
 
 def test_small_samples_that_are_not_quick_can_promise_a_fit():
     slow = "$n++ while <STDIN>; select undef, undef, undef, $n / 300"
-    report = willitfit("--largest", "100", *NUMBERS, "perl", "-e", slow, code=0)
+    report = willitfit("--largest", "100", "n.txt", "perl", "-e", slow, code=0)
     assert QUICK_REMARK not in report and biggest_sample(report) == 20_000, report
 
 
 def test_after_a_failure_only_what_completed_is_likely_to_fit():
     for most, completed in [(200, 160), (30, 20)]:
-        report = willitfit(*NUMBERS, "awk", f"NR > {most} {{ exit 3 }}", code=1)
+        report = willitfit("n.txt", "awk", f"NR > {most} {{ exit 3 }}", code=1)
         assert f"Biggest sample likely to fit: {completed} documents" in report, report
 
 
 def test_a_run_that_the_time_limit_stopped_is_not_a_failure():
     stall = 'END { if (NR > 200) system("sleep 5") }'
-    report = willitfit("--time-limit", "1s", *NUMBERS, "awk", stall, code=0)
+    report = willitfit("--time-limit", "1s", "n.txt", "awk", stall, code=0)
     assert re.search(r" 320 .* stopped by the time limit", report), report
     assert biggest_sample(report) > 320, report
 
 
-for name, test in list(globals().items()):
-    if name.startswith("test_"):
-        print(name, flush=True)
-        test()
+run_tests(globals(), FILES)
