@@ -312,6 +312,6 @@ Three jobs around these rules are only tested: reading the command line, passing
 measurement between the program's two processes, and printing the report. So it isn't proved that
 the report shows the ranges and the verdict that were worked out.
 
-test/real_runs.py tries limits and signals on real processes, and test/keeping.py tries destinations
-and CSV files on a real disk. slow/large_folder.sh interrupts a run on a sample of 700,000 files,
-and slow/large_split.sh a split of as many.
+test/real_runs.py tries limits and signals on real processes, test/formats.py tries markers and CSV
+rows, and test/keeping.py tries destinations on a real disk. slow/large_folder.sh interrupts a run
+on a sample of 700,000 files, and slow/large_split.sh a split of as many.

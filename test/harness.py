@@ -26,6 +26,11 @@ def willitfit(*arguments, code, error="", memory="1G", before_start=drop_privile
     return result.stdout
 
 
+def cats(count):
+    """A CSV file with `count` rows of 8 bytes."""
+    return "id,text\n" + "".join(f"{n:03},cat\n" for n in range(1, count + 1))
+
+
 def write_files(files):
     for name, text in files.items():
         Path(name).parent.mkdir(parents=True, exist_ok=True)
