@@ -1,12 +1,22 @@
 #!/usr/bin/env python3
-"""Runs the built program on files whose documents are marked, or are the rows of a CSV file."""
+"""Runs the built program on marked files, CSV files and others that it has to divide or refuse."""
 import csv
 import io
 import os
 import random
 from pathlib import Path
 
-from harness import cats, run_tests, willitfit, write_files
+from harness import cats, rows_of_runs, run_tests, willitfit, write_files
+
+
+def test_a_file_that_is_not_plain_text_is_refused():
+    write_files({"wide.txt": "a\0\n\0b\0\n\0"})
+    willitfit("wide.txt", "wc", code=2, error="plain")
+
+
+def test_a_marker_after_a_byte_order_mark_does_not_match():
+    write_files({"b.conllu": "\ufeff# newdoc 1\ncat\n\n"})
+    willitfit("--starts-with", "# newdoc", "b.conllu", "wc", code=2, error="newdoc")
 
 
 def test_a_marker_need_not_be_utf8():
@@ -28,7 +38,7 @@ def test_every_sample_of_a_csv_file_has_the_header_once():
     Path("t.csv").write_text(cats(400))
     output = willitfit("--csv", "t.csv", "awk", '(NR == 1) != ($0 == "id,text") { exit 3 }', code=0)
     assert output.startswith("The corpus has 400 documents (3.1 KiB).\n")
-    rows = [line.split() for line in output.split("\n\n")[1].splitlines()[1:]]
+    rows = rows_of_runs(output)
     assert [row[:3] for row in rows] == [[str(n), str(8 * n), "B"] for n in [6, 12, 24, 48, 100]]
 
 
@@ -67,8 +77,7 @@ END { if (rows > 100 || open) exit 3 }"""
         Path("q.csv").write_text(header + "\n" + "".join(rows))
         output = willitfit("--csv", "q.csv", "awk", script, code=0)
         assert output.startswith("The corpus has 400 documents")
-        sizes = [line.split()[0] for line in output.split("\n\n")[1].splitlines()[1:]]
-        assert sizes == ["6", "12", "24", "48", "100"]
+        assert [row[0] for row in rows_of_runs(output)] == ["6", "12", "24", "48", "100"]
 
 
 def test_rows_are_the_ones_that_python_reads():

@@ -26,6 +26,11 @@ def willitfit(*arguments, code, error="", memory="1G", before_start=drop_privile
     return result.stdout
 
 
+def rows_of_runs(report):
+    """The words in each row of the report's first table."""
+    return [line.split() for line in report.split("\n\n")[1].splitlines()[1:]]
+
+
 def cats(count):
     """A CSV file with `count` rows of 8 bytes."""
     return "id,text\n" + "".join(f"{n:03},cat\n" for n in range(1, count + 1))

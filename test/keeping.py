@@ -9,7 +9,7 @@ import sys
 import time
 from pathlib import Path
 
-from harness import cats, run_tests, willitfit
+from harness import cats, rows_of_runs, run_tests, willitfit, write_files
 
 NUMBERS = [f"{n:04}\n" for n in range(1, 1001)]
 TEXTS = {
@@ -21,6 +21,7 @@ TEXTS = {
     ".hidden": "none\n",
 }
 BOTH = ["--save-sample", "keep", "--split", "parts"]
+TWO_RUNS = ["--smallest", "2", "--largest", "4"]
 ONE_RUN = ["--smallest", "100", "--largest", "100"]
 
 
@@ -111,6 +112,28 @@ def test_samples_and_parts_keep_an_extension_with_an_underscore():
     assert files_in("boxes") == {"part-1.gold_conll": text}
 
 
+def test_the_text_before_the_first_marker_is_a_document_of_the_first_part():
+    documents = ["# columns id w\n\n"] + [f"# newdoc {n}\ncat\n\n" for n in range(1, 6)]
+    write_files({"d.conllu": "".join(documents)})
+    options = ["--starts-with", "# newdoc", *TWO_RUNS, "--split", "marked", "d.conllu"]
+    output = willitfit(*options, "awk", "/^# / && ++n > 2 { exit 3 }", code=1)
+    assert output.startswith("The corpus has 6 documents (96 B).\n")
+    assert after_report(output) == ["2 documents (32 B).", "Wrote 3 parts to marked."]
+    parts = {f"part-{n + 1}.conllu": "".join(documents[2 * n :][:2]) for n in range(3)}
+    assert files_in("marked") == parts
+
+
+def test_each_part_has_the_whole_of_a_header_of_several_lines():
+    header, rows = '\ufeffid;"the\ntext"\n\n', [f'{n};"a,\nb."\n' for n in range(1, 6)]
+    write_files({"s.csv": header + "".join(rows)})
+    options = ["--csv", *TWO_RUNS, "--split", "rows", "s.csv"]
+    output = willitfit(*options, "awk", "/^[0-9]/ && ++n > 2 { exit 3 }", code=1)
+    assert output.startswith("The corpus has 5 documents (50 B).\n")
+    assert after_report(output) == ["2 documents (20 B).", "Wrote 3 parts to rows."]
+    parts = {f"part-{n + 1}.csv": header + "".join(rows[2 * n :][:2]) for n in range(3)}
+    assert files_in("rows") == parts
+
+
 def test_what_is_kept_of_a_csv_file_begins_with_the_header():
     Path("s.csv").write_text(cats(25))
     options = ["--csv", "--smallest", "10", "--largest", "20", "--save-sample", "keep.csv"]
@@ -143,12 +166,28 @@ assert {row["text"] for row in csv.DictReader(sys.stdin)} == {'one\\n"two"'}"""
 
 
 def test_the_parts_of_a_folder_are_folders():
-    options = ["--split", "boxes", "--smallest", "2", "--largest", "4", "texts"]
+    options = ["--split", "boxes", *TWO_RUNS, "texts"]
     script = 'test $(find "$1" -type f | wc -l) -le 2'
     output = willitfit(*options, "sh", "-c", script, "sh", "{sample}", code=1)
     assert after_report(output)[1:] == ["Wrote 3 parts to boxes."]
     places = {"a/1.txt": 1, "a/2.txt": 1, "a/3.txt": 2, "a.txt": 2, "b.txt": 3}
     assert files_in("boxes") == {f"part-{n}/{name}": TEXTS[name] for name, n in places.items()}
+
+
+def test_the_saved_sample_of_a_folder_is_the_one_that_its_seed_gives_again():
+    places = ["", "", "a/", "a/", "a/b/", "a/b/", "c/", "c/"]
+    write_files({f"all/{place}{n}.txt": f"no{n}\n" for n, place in enumerate(places, 1)})
+    write_files({"all/.notes": "hidden\n", "all/.git/config": "hidden\n"})
+    options = ["--seed", "7", *TWO_RUNS, "--save-sample", "kept", "all"]
+    script = 'test $(find "$1" -type f | wc -l) -le 2'
+    output = willitfit(*options, "sh", "-c", script, "sh", "{sample}", code=1)
+    assert output.startswith("The corpus has 8 documents (32 B).\n")
+    assert after_report(output) == ["2 documents (8 B).", "Saved the sample to kept."]
+
+    options = ["--seed", "7", "--smallest", "2", "all"]
+    script = 'case $(find "$1" -type f | wc -l) in 2) diff -r "$1" kept;; 4|8) ;; *) exit 3;; esac'
+    output = willitfit(*options, "sh", "-c", script, "sh", "{sample}", code=0)
+    assert [row[0] for row in rows_of_runs(output)] == ["2", "4", "8"]
 
 
 def test_any_name_that_linux_accepts_is_kept():

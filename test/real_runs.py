@@ -68,6 +68,17 @@ def test_a_sample_that_the_command_made_read_only_is_removed():
     assert "failed" not in report, report
 
 
+def test_a_command_that_would_read_the_whole_corpus_is_not_run():
+    willitfit("news.txt", "touch", "ran", "--reference=./news.txt", code=2, error="whole")
+    assert not Path("ran").exists()
+
+
+def test_nothing_fits_if_the_command_cannot_be_started():
+    report = willitfit("news.txt", "./no-such-script", code=1)
+    assert "the command couldn't be started" in report, report
+    assert report.endswith("Biggest sample likely to fit: none.\n"), report
+
+
 def test_arguments_arrive_unchanged():
     check = r"assert sys.argv[1:] == ['', '--seed', '{} \"a b\"', 'caf\udce9'], sys.argv"
     report = willitfit(*ONE_SAMPLE, *python(check, "", "--seed", '{} "a b"', b"caf\xe9"), code=1)
