@@ -2,66 +2,74 @@
 // `pretend_meter`, and test/ has the scripts that try the real one.
 import json
 import server/scenarios { CommandResult, run_command, write_file }
-import ./meter { Job, Measurement }
+import ./meter { Job, Limits, Measurement }
 
-// Works out what a command would cost from its name and the number of lines in its sample.
-// The command `keep` also saves each sample that it's given.
-fn pretend_run(job: Job) -> Measurement {
-  sample = io.read_text(system.any_path(job.command[1]))
-  if job.command[0] == "keep" { io.append_lines("/tmp/kept", "{sample}=\n") }
+// Each costs what `tally` does, unless it says otherwise. They take a line for a document.
+type Command =
+  | tally    // takes 1 ms and keeps 1 KiB for each document
+  | keep     // also adds each sample that it's given to /tmp/kept
+  | pairs    // takes 10 µs for each pair of documents
+  | hoard    // keeps 2 MiB for each document
+  | leap     // above 2,000 documents, keeps 1 MiB for each of them
+  | cache    // loads a model, and keeps 1 MiB for each document in a cache that holds 3,750
+  | grid     // keeps 16 bytes for each pair of documents, and takes 0.5 µs over it
+  | each     // keeps 100 kB for each document, and takes 0.5 ms over it
+  | fragile  // fails above 200 documents
+  | moody    // on 320 documents, takes 3 GiB the first time, and hangs after that
 
+// How the command would run with no limits.
+fn Command.run_on(self, sample: Str) -> Measurement {
   lines = sample.count("\n")
-  microseconds = 50_000 + if job.command[0] == "pairs" { 10 * lines * lines } else { 1000 * lines }
-  memory = (10 << 20) + lines * if job.command[0] == "hoard" { 2 << 20 } else { 1024 }
-  if job.command[0] == "fragile" and lines > 200 {
-    errors = "Traceback:\n\tat parse\n\u{1b}[31mKeyError\n"
-    return Measurement { ending: :failed("exited with code 1"), microseconds: 1000, memory, errors }
+  var run = Measurement {
+    ending: :completed,
+    microseconds: 50_000 + 1000 * lines,
+    memory: (10 << 20) + 1024 * lines,
   }
 
-  // Above 2,000 documents, this keeps 1 MiB for each of them.
-  if job.command[0] == "leap" and lines > 2000 {
-    return Measurement { ending: :completed, microseconds, memory: lines << 20 }
-  }
-
-  // This loads a model, and keeps 1 MiB for each document in a cache that holds 3,750.
-  if job.command[0] == "cache" {
-    return Measurement { ending: :completed, microseconds, memory: (550 + min(lines, 3750)) << 20 }
-  }
-
-  // This keeps 16 bytes for each pair of documents, and takes 0.5 µs over it.
-  if job.command[0] == "grid" {
-    pairs = lines * lines
-    return Measurement { ending: :completed, microseconds: pairs / 2, memory: memory + 16 * pairs }
-  }
-
-  // This keeps 100 kB for each document, and takes 0.5 ms over it.
-  if job.command[0] == "each" {
-    return Measurement {
-      ending: :completed,
-      microseconds: 50_000 + 500 * lines,
-      memory: (10 << 20) + 100_000 * lines,
+  match self {
+    :tally => {}
+    :keep => io.append_lines("/tmp/kept", "{sample}=\n")
+    :pairs => run.microseconds = 50_000 + 10 * lines * lines
+    :hoard => run.memory = (10 << 20) + lines * (2 << 20)
+    :leap => if lines > 2000 { run.memory = lines << 20 }
+    :cache => run.memory = (550 + min(lines, 3750)) << 20
+    :grid => {
+      run.microseconds = lines * lines / 2
+      run.memory += 16 * lines * lines
+    }
+    :each => {
+      run.microseconds = 50_000 + 500 * lines
+      run.memory = (10 << 20) + 100_000 * lines
+    }
+    :fragile => if lines > 200 {
+      run.ending = :failed("exited with code 1")
+      run.microseconds = 1000
+      run.errors = "Traceback:\n\tat parse\n\u{1b}[31mKeyError\n"
+    }
+    :moody => if lines == 320 {
+      if io.exists("/tmp/tried") { run.microseconds = Size.largest() } else { run.memory = 3 << 30 }
+      io.save("/tmp/tried", "")
     }
   }
 
-  // On 320 documents, this takes 3 GiB the first time, and hangs after that.
-  if job.command[0] == "moody" and lines == 320 {
-    if io.exists("/tmp/tried") {
-      return Measurement { ending: :stopped(:time), microseconds: job.limits.microseconds, memory }
-    }
+  run
+}
 
-    io.save("/tmp/tried", "")
-    return Measurement { ending: :completed, microseconds, memory: 3 << 30 }
+fn held_to(limits: Limits, run: Measurement) -> Measurement {
+  if run.microseconds > limits.microseconds {
+    return Measurement { ending: :stopped(:time), microseconds: limits.microseconds, memory: 0 }
   }
 
-  if microseconds > job.limits.microseconds {
-    return Measurement { ending: :stopped(:time), microseconds: job.limits.microseconds, memory: 0 }
+  if run.memory > limits.memory {
+    return Measurement { ending: :stopped(:memory), microseconds: 0, memory: limits.memory }
   }
 
-  if memory > job.limits.memory {
-    return Measurement { ending: :stopped(:memory), microseconds: 0, memory: job.limits.memory }
-  }
+  run
+}
 
-  Measurement { ending: :completed, microseconds, memory }
+fn pretend_run(job: Job) -> Measurement {
+  command = Command.from_name(job.command[0]) else panic("there's no such pretend command")
+  held_to(job.limits, command.run_on(io.read_text(system.any_path(job.command[1]))))
 }
 
 fn pretend_meter(_program: Str) -> u8 {
@@ -86,6 +94,16 @@ fn with_tool(scene: fn()) {
 
 fn forecast_of(command: Str, flags: Str = "") -> CommandResult {
   run_command("{flags} news.txt {command} \{sample}".trim())
+}
+
+// Each sample that `keep` was given, with the count and the size in its row of the report. There
+// have to be five sizes, each of which is run three times.
+fn kept_samples(report: Str) -> List<(Text, Text)> {
+  rows = report.lines()[4..9].map(row => row.words().list()[..3].join(" "))
+  saved = scenarios.read_file("/tmp/kept") else ""
+  kept = saved.trim_suffix("=\n").split_text("=\n").list()
+  expect kept.size == 15
+  List.filled_by(kept.size, run => ("{kept[run]}", rows[run / 3]))
 }
 
 test "samples grow until a limit stops one" with scenarios {
@@ -113,17 +131,11 @@ test "the command is given nested samples, of the sizes in their rows" (seed: u1
   with_tool(() => {
     write_file("uneven.txt", documents.join(""))
     report = run_command("--paragraphs --seed {seed} uneven.txt keep \{sample}").stdout
-    rows = report.lines()[4..9].map(row => row.words().list()[..3].join(" "))
-
-    // Each sample is run three times.
-    kept = (scenarios.read_file("/tmp/kept") else "").trim_suffix("=\n").split_text("=\n").list()
-    expect kept.size == 15
-
     var smaller = List<Text>()
-    for number, sample in kept {
+    for (sample, row) in kept_samples(report) {
       members = documents.filter(document => "\n{sample}".contains("\n{document}"))
       expect sample == members.join("") and smaller.all(document => members.has(document))
-      expect rows[number / 3] == "{members.size} {sample.size} B"
+      expect row == "{members.size} {sample.size} B"
       smaller = members
     }
   })
@@ -546,14 +558,10 @@ test "with --csv, every run is given the header once, and its row doesn't count 
     write_file("t.csv", "id,text\n" + rows.join(""))
     report = run_command("--csv t.csv keep \{sample}").stdout
     expect report.starts_with("The corpus has 40 documents ({rows.join("").size} B).\n")
-    printed = report.lines()[4..9].map(row => row.words().list()[..3].join(" "))
-
-    kept = (scenarios.read_file("/tmp/kept") else "").trim_suffix("=\n").split_text("=\n").list()
-    expect kept.size == 15
-    for number, sample in kept {
+    for (sample, printed) in kept_samples(report) {
       members = rows.filter(row => sample.contains("\n{row}"))
       expect sample == "id,text\n" + members.join("")
-      expect printed[number / 3] == "{members.size} {members.join("").size} B"
+      expect printed == "{members.size} {members.join("").size} B"
     }
   })
 }
