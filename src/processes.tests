@@ -3,21 +3,45 @@ import system { FakeDisk }
 
 with Fs, Disk, FileInfo, FileControl = FakeDisk.new()
 
-fn set_process(id: Int, parent: Int, resident: Int, share: Int, swapped: Int = 0) {
-  io.make_folders("/proc/{id}")
-  io.save(
-    "/proc/{id}/status",
-    "Name:\tPPid: 1\nPPid:\t{parent}\nVmSize:\t 9000 kB\nVmRSS:\t {resident} kB\nVmSwap:\t {swapped} kB\n",
+// What /proc shows of a process. Its memory is in kilobytes.
+data Entry {
+  parent: Int,
+  resident: Int,
+  share: Int? = none,  // of what's resident, if other processes have some of those pages too
+  swapped: Int = 0,
+  oom_score: Int = 667,
+  has_main_thread: Bool = true,
+  hides_pages: Bool = false,
+}
+
+// It has a second thread, under which its memory still shows once the main one has exited.
+fn set_process(id: Int, entry: Entry) {
+  set_thread("/proc/{id}", entry, is_running: entry.has_main_thread)
+  set_thread("/proc/{id}/task/{id}", entry, is_running: entry.has_main_thread)
+  set_thread("/proc/{id}/task/{id + 1000}", entry, is_running: true)
+  io.save("/proc/{id}/oom_score", "{entry.oom_score}\n")
+}
+
+fn set_thread(folder: Path, entry: Entry, is_running: Bool) {
+  io.make_folders(folder)
+  io.save("{folder}/status", "Name:\tPPid: 1\nPPid:\t{entry.parent}\n")
+  if not is_running { return }
+
+  io.append_lines(
+    "{folder}/status",
+    "VmSize:\t 9000 kB\nVmRSS:\t {entry.resident} kB\nVmSwap:\t {entry.swapped} kB\n",
   )
-  io.save("/proc/{id}/smaps_rollup", "Rss: {resident} kB\nPss: {share} kB\nSwapPss: 0 kB\n")
-  io.save("/proc/{id}/oom_score", "667\n")
+
+  share = entry.share else entry.resident
+  io.save("{folder}/smaps_rollup", "Rss: {entry.resident} kB\nPss: {share} kB\nSwapPss: 0 kB\n")
+  if entry.hides_pages { file_details.chmod("{folder}/smaps_rollup", 0) }
 }
 
 fn new_gauge() -> Gauge {
-  set_process(1, parent: 0, resident: 8000, share: 8000)
-  set_process(9, parent: 1, resident: 7000, share: 7000)
+  set_process(1, Entry { parent: 0, resident: 8000 })
+  set_process(9, Entry { parent: 1, resident: 7000 })
   gauge = Gauge.new(9)
-  set_process(10, parent: 9, resident: 6000, share: 6000)  // the tracker
+  set_process(10, Entry { parent: 9, resident: 6000 })  // the tracker
   gauge
 }
 
@@ -29,10 +53,10 @@ fn Gauge.settled_kilobytes(edit self) -> Int {
 
 test "the peak is the sum over the command's processes, and nobody else's" {
   var gauge = new_gauge()
-  set_process(11, parent: 10, resident: 100, share: 100)
-  set_process(5, parent: 11, resident: 200, share: 200)
-  set_process(13, parent: 5, resident: 400, share: 400)
-  set_process(14, parent: 1, resident: 5000, share: 5000)
+  set_process(11, Entry { parent: 10, resident: 100 })
+  set_process(5, Entry { parent: 11, resident: 200 })
+  set_process(13, Entry { parent: 5, resident: 400 })
+  set_process(14, Entry { parent: 1, resident: 5000 })
   expect gauge.settled_kilobytes() == 700
 
   io.remove_tree("/proc/13")
@@ -48,44 +72,25 @@ data Worker {
   is_spawning: Bool,  // It has called vfork, and that child is still using its pages.
 }
 
-// Once its main thread has exited, a process's memory shows only under its other threads.
-fn set_worker(id: Int, parent: Int, worker: Worker) {
-  set_thread("/proc/{id}", parent, worker, is_running: worker.has_main_thread)
-  set_thread("/proc/{id}/task/{id}", parent, worker, is_running: worker.has_main_thread)
-  set_thread("/proc/{id}/task/{id + 1}", parent, worker, is_running: true)
-  io.save("/proc/{id}/oom_score", "667\n")
-}
-
-fn set_thread(folder: Path, parent: Int, worker: Worker, is_running: Bool) {
-  io.make_folders(folder)
-  io.save("{folder}/status", "PPid:\t{parent}\n")
-  if not is_running { return }
-
-  io.append_lines("{folder}/status", "VmSize:\t9000 kB\nVmRSS:\t{worker.kilobytes} kB\n")
-  io.save("{folder}/smaps_rollup", "Pss: {worker.kilobytes} kB\n")
-  if worker.hides_pages { file_details.chmod("{folder}/smaps_rollup", 0) }
-}
-
 test "every process's own memory counts once, whichever started it and however little /proc shows" (
   workers: List<Worker>,
 ) {
-  var gauge = new_gauge(), started: List<(Int, u16)> = [(10, 1)], total = 0
-  for index, drawn in workers.first_items(8) {
+  var gauge = new_gauge(), started: List<(Int, Int)> = [(10, 1)], total = 0
+  for index, worker in workers.first_items(8) {
     id = 100 + 4 * index
-    (parent, parents_size) = started[Int(drawn.parent) % started.size]
-    worker = if drawn.has_parents_size {
-      Worker { ..drawn, kilobytes: parents_size }
-    } else {
-      drawn
+    (parent, parents_size) = started[Int(worker.parent) % started.size]
+    entry = Entry {
+      parent,
+      resident: if worker.has_parents_size { parents_size } else { worker.kilobytes },
+      has_main_thread: worker.has_main_thread,
+      hides_pages: worker.hides_pages,
     }
 
-    set_worker(id, parent, worker)
-    started.push((id, worker.kilobytes))
-    total += worker.kilobytes
-
+    set_process(id, entry)
+    started.push((id, entry.resident))
+    total += entry.resident
     if worker.is_spawning {
-      set_worker(id + 2, id, worker)
-      io.save("/proc/{id + 2}/oom_score", "0\n")
+      set_process(id + 2, Entry { ..entry, parent: id, oom_score: 0 })
     }
   }
 
@@ -94,33 +99,30 @@ test "every process's own memory counts once, whichever started it and however l
 
 test "pages that workers share are counted once" {
   var gauge = new_gauge()
-  set_process(11, parent: 10, resident: 1000, share: 550)
-  set_process(12, parent: 11, resident: 990, share: 540)
+  set_process(11, Entry { parent: 10, resident: 1000, share: 550 })
+  set_process(12, Entry { parent: 11, resident: 990, share: 540 })
   expect gauge.settled_kilobytes() == 1090
 }
 
 test "a child that's borrowing its parent's memory adds nothing" {
   var gauge = new_gauge()
-  set_process(11, parent: 10, resident: 1000, share: 1000)
-  set_process(12, parent: 11, resident: 1000, share: 1000)
-  io.save("/proc/12/oom_score", "0\n")
+  set_process(11, Entry { parent: 10, resident: 1000 })
+  set_process(12, Entry { parent: 11, resident: 1000, oom_score: 0 })
   expect gauge.settled_kilobytes() == 1000
 }
 
 test "a worker counts where no process has an OOM score" {
   var gauge = new_gauge()
-  set_process(11, parent: 10, resident: 1000, share: 1000)
-  set_process(12, parent: 11, resident: 1000, share: 1000)
-  for id in [11, 12] { io.save("/proc/{id}/oom_score", "0\n") }
+  set_process(11, Entry { parent: 10, resident: 1000, oom_score: 0 })
+  set_process(12, Entry { parent: 11, resident: 1000, oom_score: 0 })
   expect gauge.settled_kilobytes() == 2000
 }
 
 test "a child of vfork that's caught just as it lets go adds nothing" {
   var gauge = new_gauge()
-  set_process(11, parent: 10, resident: 1000, share: 1000)
-  set_process(12, parent: 11, resident: 1000, share: 1000)
-  for score in [0, 667] {
-    io.save("/proc/12/oom_score", "{score}\n")
+  set_process(11, Entry { parent: 10, resident: 1000 })
+  for oom_score in [0, 667] {
+    set_process(12, Entry { parent: 11, resident: 1000, oom_score })
     gauge.take_reading()
   }
 
@@ -129,23 +131,23 @@ test "a child of vfork that's caught just as it lets go adds nothing" {
 
 test "swapped memory counts, from the first reading" {
   var gauge = new_gauge()
-  set_process(11, parent: 10, resident: 100, share: 100, swapped: 900)
+  set_process(11, Entry { parent: 10, resident: 100, swapped: 900 })
   gauge.take_reading()
   expect gauge.peak == 1000 * 1024
 }
 
 test "a process that takes over an old ID is counted" {
-  set_process(7, parent: 1, resident: 1, share: 1)
+  set_process(7, Entry { parent: 1, resident: 1 })
   var gauge = new_gauge()
   io.remove_tree("/proc/7")
   gauge.take_reading()
-  set_process(7, parent: 10, resident: 300, share: 300)
+  set_process(7, Entry { parent: 10, resident: 300 })
   expect gauge.settled_kilobytes() == 300
 }
 
 test "an impossible figure fails the reading" {
   var gauge = new_gauge()
-  set_process(11, parent: 10, resident: 1, share: 1, swapped: 22_337_203_685_477_580)
+  set_process(11, Entry { parent: 10, resident: 1, swapped: 22_337_203_685_477_580 })
   expect gauge.take_reading() fails io.Error { reason: :invalid, .. }
 }
 
