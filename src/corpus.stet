@@ -5,7 +5,7 @@ import io
 import system
 import tasks
 import ./destination { Destination }
-import ./documents { Split, lie_within }
+import ./documents { Format, lie_within }
 import ./parts { Part }
 
 const chunk_size = 1 << 16
@@ -25,15 +25,15 @@ pub type Corpus {
 // What comes before the first of the `offsets` is the header, which only a CSV file has.
 type Layout = one_file(stat: io.Stat, offsets: List<Size>) | folder(names: List<Text>)
 
-pub table Problem | message: LogLine {
-  empty           | "the corpus has no documents"
-  not_text        | "the corpus isn't plain text. Unpack it first, or convert it from UTF-16"
-  not_regular     | "the corpus has to be a regular file or a folder, since it's read many times"
-  split_folder    | "in a folder each file is one document, so it can't be split another way"
-  changed         | "the corpus changed while it was being sampled"
+pub table Problem   | message: LogLine {
+  empty             | "the corpus has no documents"
+  not_text          | "the corpus isn't plain text. Unpack it first, or convert it from UTF-16"
+  not_regular       | "the corpus has to be a regular file or a folder, since it's read many times"
+  format_for_folder | "in a folder each file is one document, so it can't be split another way"
+  changed           | "the corpus changed while it was being sampled"
 }
 
-pub fn Corpus.open(path: Path, split: Split?) -> Corpus {
+pub fn Corpus.open(path: Path, format: Format?) -> Corpus {
   claim never uses files except [files.read]
   claim if succeeds { result.lengths.size >= 1 and result.path == path }
 
@@ -41,18 +41,18 @@ pub fn Corpus.open(path: Path, split: Split?) -> Corpus {
   // first row is its header.
   claim every text: List<u8> {
     if succeeds and io.holds(path.display(), text) and result.layout is :one_file(_, offsets) {
-      if split is some(:rows) {
+      if format is some(:rows) {
         documents.are_offsets([0] + offsets, :rows, text)
       } else {
-        documents.are_offsets(offsets, split else :lines, text)
+        documents.are_offsets(offsets, format else :lines, text)
       }
     }
   }
 
   stat = io.stat(path) else fail io.error(path, :missing)
   corpus = match stat.kind {
-    :file => open_file(path, split else :lines)
-    :folder => if split is none { open_folder(path) } else { fail Problem.split_folder }
+    :file => open_file(path, format else :lines)
+    :folder => if format is none { open_folder(path) } else { fail Problem.format_for_folder }
     else => fail Problem.not_regular
   }
 
@@ -60,17 +60,17 @@ pub fn Corpus.open(path: Path, split: Split?) -> Corpus {
   corpus
 }
 
-fn open_file(path: Path, split: Split) -> Corpus {
+fn open_file(path: Path, format: Format) -> Corpus {
   file = io.open(path)
   stat = file.stat()
 
-  // Splitting a compressed or UTF-16 file at its newline bytes would cut its documents.
+  // Dividing a compressed or UTF-16 file at its newline bytes would cut its documents.
   file.read_with(max_bytes: 4096, start => {
     if start.has(0) { fail Problem.not_text }
   })
 
-  var offsets = documents.find_offsets(file, split)
-  if split is :rows and offsets.size > 1 { offsets.remove(0) }
+  var offsets = documents.find_offsets(file, format)
+  if format is :rows and offsets.size > 1 { offsets.remove(0) }
 
   lengths =
     List.filled_by(offsets.size - 1, position => Size(offsets[position + 1] - offsets[position]))

@@ -5,9 +5,9 @@ import ./samples { Sample }
 
 with Process = unix.FakeProcess.new(), Fs, Disk, FileInfo, FileControl = FakeDisk.new()
 
-fn open_text(text: Str, split: Split?) -> Corpus {
+fn open_text(text: Str, format: Format?) -> Corpus {
   io.save("corpus", text)
-  Corpus.open("corpus", split)
+  Corpus.open("corpus", format)
 }
 
 fn sample_text(corpus: Corpus, members: [Int]) -> Text {
@@ -16,8 +16,8 @@ fn sample_text(corpus: Corpus, members: [Int]) -> Text {
   io.read_text("sample")
 }
 
-fn documents_of(text: Str, split: Split?) -> List<Text> {
-  corpus = open_text(text, split)
+fn documents_of(text: Str, format: Format?) -> List<Text> {
+  corpus = open_text(text, format)
   List.filled_by(corpus.lengths.size, position => sample_text(corpus, [position]))
 }
 
@@ -55,7 +55,7 @@ table Body | text: Str {
   accented | "naïve"
 }
 
-table Format | split: Split   | opening: Str | closing: Str {
+table Style  | format: Format | opening: Str | closing: Str {
   lines      | :lines         | ""           | "\n"
   paragraphs | :paragraphs    | "title\n"    | "\n\n"
   marked     | :marker(['#']) | "# new\n\n"  | "\n"
@@ -64,13 +64,13 @@ table Format | split: Split   | opening: Str | closing: Str {
 test "a sample is exactly the chosen documents" (
   first: (Body, Bool),
   others: List<(Body, Bool)>,
-  format: Format,
+  style: Style,
   ends_abruptly: Bool,
 ) {
   var whole = "", expected = "", members = List<Int>()
   for position, (body, is_chosen) in [first] + others {
-    closing = if ends_abruptly and position == others.size { "" } else { format.closing }
-    document = "{format.opening}{body.text} {position}{closing}"
+    closing = if ends_abruptly and position == others.size { "" } else { style.closing }
+    document = "{style.opening}{body.text} {position}{closing}"
     whole += document
     if is_chosen {
       expected += document
@@ -78,7 +78,7 @@ test "a sample is exactly the chosen documents" (
     }
   }
 
-  corpus = open_text(whole, format.split)
+  corpus = open_text(whole, style.format)
   expect corpus.lengths.size == others.size + 1
   expect sample_text(corpus, members) == expected
 }
@@ -91,36 +91,36 @@ table Piece | text: Str {
   gap       | "\n\n"
 }
 
-fn Format.is_missing_from(self, text: Str) -> Bool {
+fn Style.is_missing_from(self, text: Str) -> Bool {
   self is :marked and not "\n{text}".contains("\n#")
 }
 
 // The text before the first marker is one document, but a file of just that is refused.
-fn documents_in_piece(text: Str, format: Format) -> List<Text> {
-  if not format.is_missing_from(text) { return documents_of(text, format.split) }
-  expect open_text(text, format.split) fails documents.MissingMarker { .. }
+fn documents_in_piece(text: Str, style: Style) -> List<Text> {
+  if not style.is_missing_from(text) { return documents_of(text, style.format) }
+  expect open_text(text, style.format) fails documents.MissingMarker { .. }
   [text]
 }
 
 test "the documents of any text add up to it, and each is one document in any sample" (
   pieces: List<Piece>,
-  format: Format,
+  style: Style,
   chosen: u32,
 ) {
   text = pieces.map(piece => piece.text).join("")
   if text.is_blank() {
-    expect open_text(text, format.split) fails Problem.empty
+    expect open_text(text, style.format) fails Problem.empty
     return
   }
 
-  all = documents_in_piece(text, format)
+  all = documents_in_piece(text, style)
   expect all.join("") == text
-  if format.is_missing_from(text) { return }
+  if style.is_missing_from(text) { return }
 
   members = List.filled_by(all.size, i => i).filter(i => ((chosen >> (i % 32)) & 1) == 1)
   if members.is_empty() { return }
-  sample = sample_text(open_text(text, format.split), members)
-  expect documents_in_piece(sample, format) == members.map(i => all[i])
+  sample = sample_text(open_text(text, style.format), members)
+  expect documents_in_piece(sample, style) == members.map(i => all[i])
 }
 
 test "a file that can't be sampled is refused" {
@@ -201,19 +201,19 @@ type Few = Int where 1 <= it <= 12
 
 test "a file's parts are its documents, and add up to it in name order" (
   pieces: List<Piece>,
-  format: Format,
+  style: Style,
   documents: Few,
   bytes: Few,
 ) {
   text = pieces.map(piece => piece.text).join("")
-  if text.is_blank() or format.is_missing_from(text) { return }
+  if text.is_blank() or style.is_missing_from(text) { return }
 
-  split_up(open_text(text, format.split), documents, bytes)
+  split_up(open_text(text, style.format), documents, bytes)
   written = sampled_files("parts").map(file => file.1)
   expect written.join("") == text
 
-  held = written.map(part => documents_in_piece(part, format))
-  expect held.join([]) == documents_of(text, format.split)
+  held = written.map(part => documents_in_piece(part, style))
+  expect held.join([]) == documents_of(text, style.format)
   for some_documents in held {
     expect some_documents.size <= documents
     expect some_documents.size == 1 or some_documents.join("").size <= bytes
@@ -233,7 +233,7 @@ test "a folder's parts keep their files' names, and enter a subfolder where its 
   ]
 }
 
-test "a corpus that has changed isn't split, even if it has only gained a file" {
+test "a corpus that has changed isn't format, even if it has only gained a file" {
   make_folder_corpus()
   io.save("corpus", "one\ntwo\n")
   (path, edited): (Path, Path) =
@@ -302,7 +302,7 @@ test "a folder that can't be sampled is refused" {
   expect Corpus.open("bare", none) fails Problem.empty
 
   make_folder_corpus()
-  expect Corpus.open("texts", :paragraphs) fails Problem.split_folder
+  expect Corpus.open("texts", :paragraphs) fails Problem.format_for_folder
 
   corpus = Corpus.open("texts", none)
   io.save("texts/a.txt", "fir")

@@ -4,8 +4,8 @@ import system
 import tasks
 import ./quotes
 
-// `rows` are those of a CSV file, of which the header is the first.
-pub type Split = lines | paragraphs | marker(List<u8>) | rows
+// What a document is. `rows` are those of a CSV file, of which the header is the first.
+pub type Format = lines | paragraphs | marker(List<u8>) | rows
 
 const byte_order_mark = "\u{feff}"
 
@@ -31,8 +31,8 @@ pub spec fn is_whitespace(text: [u8]) -> Bool {
 }
 
 // A CSV file's byte order mark is no part of its first line, which may be blank or open a quote.
-spec fn content(split: Split, text: [u8]) -> [u8] {
-  if split is :rows and appears_at(text, [0xef, 0xbb, 0xbf], 0) { text[3..] } else { text }
+spec fn content(format: Format, text: [u8]) -> [u8] {
+  if format is :rows and appears_at(text, [0xef, 0xbb, 0xbf], 0) { text[3..] } else { text }
 }
 
 // The line that begins at `at`, with its newline if it has one.
@@ -56,26 +56,26 @@ spec fn has_marked_line(marker: [u8], text: [u8], end: Int) -> Bool {
 }
 
 // Whether one document ends at `at`, and another begins.
-pub spec fn is_boundary(split: Split, text: [u8], at: Int) -> Bool {
+pub spec fn is_boundary(format: Format, text: [u8], at: Int) -> Bool {
   if not (0 < at < text.size and text[at - 1] == '\n') { return false }
-  if is_whitespace(content(split, text[..at])) { return false }
-  match split {
+  if is_whitespace(content(format, text[..at])) { return false }
+  match format {
     :lines => not is_whitespace(line_from(text, at))
     :paragraphs => not is_whitespace(line_from(text, at)) and follows_blank_line(text, at)
     :marker(prefix) => appears_at(line_from(text, at), prefix, 0)
-    :rows =>
-      not is_whitespace(line_from(text, at)) and not quotes.is_left_open(content(split, text[..at]))
+    :rows => not is_whitespace(line_from(text, at))
+      and not quotes.is_left_open(content(format, text[..at]))
   }
 }
 
 // Whether `offsets` are 0, every boundary in order, and the end of the text.
-pub spec fn are_offsets(offsets: [Size], split: Split, text: [u8]) -> Bool {
-  if is_whitespace(content(split, text)) { return offsets == [0] }
-  offsets == [0] + boundaries(split, text, text.size) + [text.size]
+pub spec fn are_offsets(offsets: [Size], format: Format, text: [u8]) -> Bool {
+  if is_whitespace(content(format, text)) { return offsets == [0] }
+  offsets == [0] + boundaries(format, text, text.size) + [text.size]
 }
 
-spec fn boundaries(split: Split, text: [u8], end: Int) -> [Int] {
-  range_list(0, end).filter(at => is_boundary(split, text, at))
+spec fn boundaries(format: Format, text: [u8], end: Int) -> [Int] {
+  range_list(0, end).filter(at => is_boundary(format, text, at))
 }
 
 pub spec fn lie_within(offsets: [Size], text: [u8]) -> Bool {
@@ -83,9 +83,9 @@ pub spec fn lie_within(offsets: [Size], text: [u8]) -> Bool {
     and every i in 1..offsets.size { offsets[i - 1] < offsets[i] <= text.size }
 }
 
-// Whatever the split, the documents hold each byte once, and no line is cut or left unended.
-pub proof fn nothing_is_lost_or_cut(offsets: [Size], split: Split, text: [u8]) {
-  require are_offsets(offsets, split, text), not is_whitespace(content(split, text))
+// Whatever the format, the documents hold each byte once, and no line is cut or left unended.
+pub proof fn nothing_is_lost_or_cut(offsets: [Size], format: Format, text: [u8]) {
+  require are_offsets(offsets, format, text), not is_whitespace(content(format, text))
 
   claim offsets.first() == 0 and offsets.last() is some(end) and end == text.size
   claim lie_within(offsets, text)
@@ -93,9 +93,9 @@ pub proof fn nothing_is_lost_or_cut(offsets: [Size], split: Split, text: [u8]) {
 }
 
 // Takes a file a line at a time. Each byte ends up in exactly one document, and blank lines go with
-// the document before them, so whole documents written in order split the same way again.
-type Splitter {
-  split: Split,
+// the document before them, so whole documents written in order divide the same way again.
+type Scanner {
+  format: Format,
   offsets: List<Size> = [0],  // where the documents so far begin
   bytes_taken: Size = 0,
   has_text: Bool = false,
@@ -104,21 +104,21 @@ type Splitter {
   quotes: quotes.Tracker = quotes.Tracker.new(),
 }
 
-// Whether the splitter has taken the first lines of `text`.
-spec fn Splitter.has_read(self, text: [u8]) -> Bool {
+// Whether the scanner has taken the first lines of `text`.
+spec fn Scanner.has_read(self, text: [u8]) -> Bool {
   @bytes_taken <= text.size
     and (@bytes_taken == 0 or @bytes_taken == text.size or text[@bytes_taken - 1] == '\n')
-    and @offsets == [0] + boundaries(@split, text, @bytes_taken)
-    and @has_text == not is_whitespace(content(@split, text[..@bytes_taken]))
+    and @offsets == [0] + boundaries(@format, text, @bytes_taken)
+    and @has_text == not is_whitespace(content(@format, text[..@bytes_taken]))
     and @follows_blank == follows_blank_line(text, @bytes_taken)
-    and (if @split is :marker(marker) {
+    and (if @format is :marker(marker) {
       @has_marker == has_marked_line(marker, text, @bytes_taken)
     })
-    and if @split is :rows { @quotes.has_read(content(@split, text[..@bytes_taken])) }
+    and if @format is :rows { @quotes.has_read(content(@format, text[..@bytes_taken])) }
 }
 
-fn Splitter.starts_document(self, line: [u8]) -> Bool {
-  match @split {
+fn Scanner.starts_document(self, line: [u8]) -> Bool {
+  match @format {
     :lines => not is_blank(line)
     :paragraphs => @follows_blank and not is_blank(line)
     :marker(prefix) => line.starts_with(prefix)
@@ -132,8 +132,8 @@ fn is_blank(line: [u8]) -> Bool {
   line.trim().is_empty()
 }
 
-fn Splitter.add_line(edit self, line: [u8]) {
-  claim @bytes_taken == old @bytes_taken + line.size and @split == old @split
+fn Scanner.add_line(edit self, line: [u8]) {
+  claim @bytes_taken == old @bytes_taken + line.size and @format == old @format
   claim every text: List<u8> {
     if (old self).has_read(text) and line.size > 0 and line == line_from(text, old @bytes_taken) {
       @has_read(text)
@@ -143,22 +143,22 @@ fn Splitter.add_line(edit self, line: [u8]) {
   spec start = @bytes_taken
   prove every text: List<u8> {
     if @has_read(text) and line.size > 0 and line == line_from(text, start) {
-      boundaries(@split, text, start + line.size)
-        == boundaries(@split, text, start)
-          + if is_boundary(@split, text, start) { [start] } else { [] }
+      boundaries(@format, text, start + line.size)
+        == boundaries(@format, text, start)
+          + if is_boundary(@format, text, start) { [start] } else { [] }
     }
   } by {
-    no_boundary_inside_a_line(@split, text, start, line.size)
+    no_boundary_inside_a_line(@format, text, start, line.size)
   }
 
   // Blank lines at the top of the file have no document before them, so they join the first.
   if @has_text and @starts_document(line) { @offsets.push(@bytes_taken) }
 
-  if @split is :marker(marker) and not @has_marker { @has_marker = line.starts_with(marker) }
+  if @format is :marker(marker) and not @has_marker { @has_marker = line.starts_with(marker) }
 
-  may_have_mark = @split is :rows and @bytes_taken == 0
+  may_have_mark = @format is :rows and @bytes_taken == 0
   unmarked = if may_have_mark { line.strip_prefix(byte_order_mark) else line } else { line }
-  if @split is :rows { @quotes.add(unmarked) }
+  if @format is :rows { @quotes.add(unmarked) }
 
   @bytes_taken += line.size
   @follows_blank = is_blank(line)
@@ -192,37 +192,37 @@ fn buffer_line(edit reader: io.Reader) -> Size {
 }
 
 // Returns where each document begins, and then where the last one ends.
-pub fn find_offsets(file: io.File, split: Split) -> List<Size> {
+pub fn find_offsets(file: io.File, format: Format) -> List<Size> {
   claim never uses files except [files.read]
   claim every text: List<u8> {
-    if succeeds and io.holds(file.name, text) { are_offsets(result, split, text) }
+    if succeeds and io.holds(file.name, text) { are_offsets(result, format, text) }
   }
 
   // A CSV file is refused for its quotes just when it ends inside them.
   claim every text: List<u8> {
     if io.holds(file.name, text) {
-      is_unclosed = split is :rows and quotes.is_left_open(content(split, text))
+      is_unclosed = format is :rows and quotes.is_left_open(content(format, text))
       (if succeeds { not is_unclosed })
         and if fails UnclosedQuote { line } {
-          is_unclosed and line == quotes.opening_line(content(split, text))
+          is_unclosed and line == quotes.opening_line(content(format, text))
         }
     }
   }
 
   // A file that isn't blank is refused for its marker just when no line starts with that.
   claim every text: List<u8> {
-    if io.holds(file.name, text) and not is_whitespace(text) and split is :marker(marker) {
+    if io.holds(file.name, text) and not is_whitespace(text) and format is :marker(marker) {
       is_marked = has_marked_line(marker, text, text.size)
       (if succeeds { is_marked }) and if fails MissingMarker { .. } { not is_marked }
     }
   }
 
-  var reader = file.reader(), splitter = Splitter { split }
+  var reader = file.reader(), scanner = Scanner { format }
   loop {
     invariant reader.name == file.name and reader.end == system.no_limit
-    invariant splitter.split == split and splitter.bytes_taken == reader.position()
+    invariant scanner.format == format and scanner.bytes_taken == reader.position()
     invariant every text: List<u8> {
-      if io.holds(file.name, text) { splitter.has_read(text) }
+      if io.holds(file.name, text) { scanner.has_read(text) }
     }
 
     size = buffer_line(edit reader)
@@ -230,29 +230,29 @@ pub fn find_offsets(file: io.File, split: Split) -> List<Size> {
 
     // Reading a file never waits, so the loop has to ask whether there's been a signal.
     if not tasks.yield_now() { fail file.error(:canceled) }
-    splitter.add_line(reader.buffered()[..size])
+    scanner.add_line(reader.buffered()[..size])
     reader.skip(size)
   }
 
-  if split is :rows and splitter.quotes.is_open() {
-    fail UnclosedQuote { line: splitter.quotes.opened_on }
+  if format is :rows and scanner.quotes.is_open() {
+    fail UnclosedQuote { line: scanner.quotes.opened_on }
   }
 
-  if split is :marker(marker) and splitter.has_text and not splitter.has_marker {
+  if format is :marker(marker) and scanner.has_text and not scanner.has_marker {
     fail MissingMarker { marker }
   }
 
-  if splitter.has_text { splitter.offsets.push(splitter.bytes_taken) }
-  splitter.offsets
+  if scanner.has_text { scanner.offsets.push(scanner.bytes_taken) }
+  scanner.offsets
 }
 
 // A line adds at most one boundary, at its start.
-proof fn no_boundary_inside_a_line(split: Split, text: [u8], start: Int, size: Int) {
+proof fn no_boundary_inside_a_line(format: Format, text: [u8], start: Int, size: Int) {
   require 0 <= start, 1 <= size <= line_from(text, start).size
   decreases size
 
-  claim boundaries(split, text, start + size)
-    == boundaries(split, text, start) + if is_boundary(split, text, start) { [start] } else { [] }
+  claim boundaries(format, text, start + size)
+    == boundaries(format, text, start) + if is_boundary(format, text, start) { [start] } else { [] }
 
-  if size > 1 { no_boundary_inside_a_line(split, text, start, size - 1) }
+  if size > 1 { no_boundary_inside_a_line(format, text, start, size - 1) }
 }

@@ -230,15 +230,15 @@ fn Forecast.is_worse(self, candidate: Candidate) -> Bool {
 pub fn Forecast.standing(self, candidate: Candidate) -> Standing {
   claim (result == :worse) == not @fits_well(candidate)
   claim (result == :covered)
-    == (@fits_well(candidate) and (not @has_outgrown(candidate) or @may_be_part(candidate)))
+    == (@fits_well(candidate) and (not @has_outgrown(candidate) or @is_excused(candidate)))
 
   if @is_worse(candidate) { return :worse }
-  if @has_outgrown(candidate) and not @may_be_part(candidate) { :outgrown } else { :covered }
+  if @has_outgrown(candidate) and not @is_excused(candidate) { :outgrown } else { :covered }
 }
 
 // A run that outgrew a curve in documents may have spent the rest on its longer documents, if the
 // same curve in text still stands. The true cost is then somewhere between the two.
-fn Forecast.may_be_part(self, candidate: Candidate) -> Bool {
+fn Forecast.is_excused(self, candidate: Candidate) -> Bool {
   candidate.basis is :documents and @candidates.any(other => {
     other.basis is :text
       and other.curve == candidate.curve
@@ -319,7 +319,7 @@ pub fn Forecast.range(self, sample: Sample) -> Range {
       })
   }
 
-  // It's never below what has been seen on this sample or a part of it, even by a stopped run.
+  // It's never below what has been seen on this sample or a smaller one, even by a stopped run.
   claim every run in @runs {
     if run.sample.documents <= sample.documents { run.used(@resource) <= result.low }
   }

@@ -104,7 +104,7 @@ fn run(given: Options) -> u8 {
   // This comes before the index of the corpus takes its share, which the full run won't lose.
   available = available_memory()
   command = given.command_words(Env.get("PWD") else "")
-  texts = Corpus.open(given.corpus.path(), given.split())
+  texts = Corpus.open(given.corpus.path(), given.format())
   plan = given.plan(command, texts, available)
   request = given.request(texts)
   draw = Draw.new(texts.lengths, given.seed)

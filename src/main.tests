@@ -144,8 +144,8 @@ test "the command is given nested samples, of the sizes in their rows" (seed: u1
 test "the options say what a document is" with scenarios {
   (flags, count) = each(("", 4), ("--paragraphs", 3), ("--starts-with =", 2))
   with_tool(() => {
-    write_file("parts.txt", "=a\nb\n\nc\n\n=d\n")
-    report = run_command("{flags} parts.txt tally \{sample}".trim()).stdout
+    write_file("mixed.txt", "=a\nb\n\nc\n\n=d\n")
+    report = run_command("{flags} mixed.txt tally \{sample}".trim()).stdout
     expect report.starts_with("The corpus has {count} documents (12 B).\n")
   })
 }

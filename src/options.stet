@@ -4,7 +4,7 @@ import settings
 import system
 import ./corpus { Corpus }
 import ./destination { Destination, Kind }
-import ./documents { Split }
+import ./documents { Format }
 import ./keep { Request }
 import ./meter { Limits }
 import ./samples
@@ -74,7 +74,7 @@ pub table Mistake | message: LogLine {
   reversed_sizes  | "--smallest is above --largest"
 }
 
-pub fn Options.split(self) -> Split? {
+pub fn Options.format(self) -> Format? {
   if @csv { return :rows }
   if @starts_with is some(marker) { return :marker(system.raw_name_bytes(marker)) }
   if @paragraphs { :paragraphs } else { none }

@@ -43,12 +43,12 @@ spec fn did_not_fit(run: Run, capacity: Capacity) -> Bool {
     or (capacity.seconds is some(deadline) and run.seconds >= deadline)
 }
 
-// Whether a completed run that contained the sample fitted, and no part of it was seen not to.
+// Whether a completed run that contained the sample fitted, and none that it contains didn't.
 spec fn was_only_seen_to_fit(sample: Sample, runs: [Run], capacity: Capacity) -> Bool {
   containing = runs.filter(run => run.sample.documents >= sample.documents)
-  parts = runs.filter(run => run.sample.documents <= sample.documents)
+  contained = runs.filter(run => run.sample.documents <= sample.documents)
   containing.any(run => run.ending is :completed and not did_not_fit(run, capacity))
-    and not parts.any(run => did_not_fit(run, capacity))
+    and not contained.any(run => did_not_fit(run, capacity))
 }
 
 // Whether the top of the range is under what's available, or a completed run that contained the
@@ -114,8 +114,8 @@ fn Outlook.may_fail_on(self, sample: Sample) -> Bool {
 fn judge(forecast: Forecast, sample: Sample, capacity: Amount?) -> Verdict {
   available = capacity else return :fits
 
-  // A completed run that contained the sample settles it, wherever the range is, unless a part of
-  // the sample has been seen not to fit.
+  // A completed run that contained the sample settles it, wherever the range is, unless the sample
+  // or a smaller one has been seen not to fit.
   was_seen_to_fit = forecast.runs.any(run => {
     run.ending is :completed
       and run.sample.documents >= sample.documents
@@ -140,7 +140,7 @@ pub fn Outlook.biggest_sample(self, draw: Draw) -> Sample? {
 
   claim if result is none and draw.total() >= 1 { @verdict(draw.sample(1)) != :fits }
 
-  // Neither it nor any part of it has been seen not to fit.
+  // Neither it nor a smaller sample has been seen not to fit.
   claim if result is some(sample) {
     every run in @runs {
       if did_not_fit(run, @capacity) { sample.documents < run.sample.documents }
