@@ -1,6 +1,8 @@
 import file_details
 import system { FakeDisk }
 import unix
+import ./csv_rows
+import ./markers
 import ./samples { Sample }
 
 with Process = unix.FakeProcess.new(), Fs, Disk, FileInfo, FileControl = FakeDisk.new()
@@ -38,10 +40,9 @@ test "a marker at the start of a line begins a document" {
 
 test "a marker has to start a line, even if that's only the first" {
   expect documents_of("#a\nb\n", :marker(['#'])) == ["#a\nb\n"]
-  expect open_text(
-    each("a #\n #\n", "\u{feff}#a\n"),
-    :marker(['#']),
-  ) fails documents.MissingMarker { .. }
+  expect open_text(each("a #\n #\n", "\u{feff}#a\n"), :marker(['#'])) fails markers.MissingMarker {
+    ..,
+  }
 }
 
 test "a document may be longer than any buffer" {
@@ -98,7 +99,7 @@ fn Style.is_missing_from(self, text: Str) -> Bool {
 // The text before the first marker is one document, but a file of just that is refused.
 fn documents_in_piece(text: Str, style: Style) -> List<Text> {
   if not style.is_missing_from(text) { return documents_of(text, style.format) }
-  expect open_text(text, style.format) fails documents.MissingMarker { .. }
+  expect open_text(text, style.format) fails markers.MissingMarker { .. }
   [text]
 }
 
@@ -266,7 +267,7 @@ test "a header may be longer than any buffer" {
 test "a CSV file needs a row after its header" {
   text = each("", "\n", "\u{feff}", "id,text", "\nid,text\n\n \n")
   expect open_text(text, :rows) fails Problem.empty
-  expect open_text("id,\"text\n1,a\n", :rows) fails documents.UnclosedQuote { line: 1 }
+  expect open_text("id,\"text\n1,a\n", :rows) fails csv_rows.UnclosedQuote { line: 1 }
 }
 
 table Row  | text: Str {

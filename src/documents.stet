@@ -1,70 +1,36 @@
-// Finds where the documents begin in a corpus that's a single file.
+// Finds where the documents begin in a corpus that's a single file. A paragraph, a marked document
+// and a CSV row each have a module that says how they're read.
 import io
 import system
 import tasks
+import ./csv_rows { UnclosedQuote }
+import ./lines { Role, buffer_line, is_blank, is_next_line, is_whitespace, line_from }
+import ./markers { MissingMarker, has_marked_line }
+import ./paragraphs
 import ./quotes
 
 // What a document is. `rows` are those of a CSV file, of which the header is the first.
 pub type Format = lines | paragraphs | marker(List<u8>) | rows
 
-const byte_order_mark = "\u{feff}"
-
-// A CSV file ends inside the quoted cell that opens on this line.
-pub data UnclosedQuote { line: Int }
-
-UnclosedQuote is Shown {
-  fn text(self) -> LogLine { "the quoted cell that opens on line {@line} is never closed" }
-}
-
-// No line starts with the marker, so it would leave the whole file as one document.
-pub data MissingMarker { marker: List<u8> }
-
-MissingMarker is Shown {
-  fn text(self) -> LogLine {
-    // A marker such as \section or <doc id=" is shown as it was typed, with no escapes added.
-    system.unquoted_line("no line of the corpus starts with \"{system.decode_file_name(@marker)}\"")
-  }
-}
-
-pub spec fn is_whitespace(text: [u8]) -> Bool {
-  every byte in text { byte is ' ' | '\t' | '\r' | '\n' | 0x0c }
-}
-
-// A CSV file's byte order mark is no part of its first line, which may be blank or open a quote.
+// The text that a format looks for documents in.
 spec fn content(format: Format, text: [u8]) -> [u8] {
-  if format is :rows and appears_at(text, [0xef, 0xbb, 0xbf], 0) { text[3..] } else { text }
-}
-
-// The line that begins at `at`, with its newline if it has one.
-spec fn line_from(text: [u8], at: Int) -> [u8] {
-  rest = text[at.clamp(0, text.size)..]
-  if rest.find('\n') is some(end) { rest[..end + 1] } else { rest }
-}
-
-// Whether the line that ends just before `at` is blank.
-spec fn follows_blank_line(text: [u8], at: Int) -> Bool {
-  every i in 0..min(at, text.size) {
-    if not text[i..min(at, text.size) - 1].has('\n') { is_whitespace([text[i]]) }
-  }
-}
-
-// Whether a line that begins before `end` starts with the marker.
-spec fn has_marked_line(marker: [u8], text: [u8], end: Int) -> Bool {
-  any at in 0..min(end, text.size) {
-    (at == 0 or text[at - 1] == '\n') and appears_at(line_from(text, at), marker, 0)
-  }
+  if format is :rows { csv_rows.content(text) } else { text }
 }
 
 // Whether one document ends at `at`, and another begins.
 pub spec fn is_boundary(format: Format, text: [u8], at: Int) -> Bool {
   if not (0 < at < text.size and text[at - 1] == '\n') { return false }
   if is_whitespace(content(format, text[..at])) { return false }
+  starts_at(format, text, at)
+}
+
+// Whether the line at `at` starts a document, if there's text before it.
+spec fn starts_at(format: Format, text: [u8], at: Int) -> Bool {
   match format {
     :lines => not is_whitespace(line_from(text, at))
-    :paragraphs => not is_whitespace(line_from(text, at)) and follows_blank_line(text, at)
-    :marker(prefix) => appears_at(line_from(text, at), prefix, 0)
-    :rows => not is_whitespace(line_from(text, at))
-      and not quotes.is_left_open(content(format, text[..at]))
+    :paragraphs => paragraphs.starts_at(text, at)
+    :marker(marker) => markers.starts_at(marker, text, at)
+    :rows => csv_rows.starts_at(text, at)
   }
 }
 
@@ -92,103 +58,91 @@ pub proof fn nothing_is_lost_or_cut(offsets: [Size], format: Format, text: [u8])
   claim every i in 1..offsets.size - 1 { text.get(offsets[i] - 1) == '\n' }
 }
 
-// Takes a file a line at a time. Each byte ends up in exactly one document, and blank lines go with
-// the document before them, so whole documents written in order divide the same way again.
-type Scanner {
-  format: Format,
-  offsets: List<Size> = [0],  // where the documents so far begin
-  bytes_taken: Size = 0,
-  has_text: Bool = false,
-  follows_blank: Bool = true,
-  has_marker: Bool = false,
-  quotes: quotes.Tracker = quotes.Tracker.new(),
-}
+// All that one format has to remember of the lines so far.
+type Reader = lines | paragraphs(paragraphs.Reader) | marker(markers.Reader) | rows(csv_rows.Reader)
 
-// Whether the scanner has taken the first lines of `text`.
-spec fn Scanner.has_read(self, text: [u8]) -> Bool {
-  @bytes_taken <= text.size
-    and (@bytes_taken == 0 or @bytes_taken == text.size or text[@bytes_taken - 1] == '\n')
-    and @offsets == [0] + boundaries(@format, text, @bytes_taken)
-    and @has_text == not is_whitespace(content(@format, text[..@bytes_taken]))
-    and @follows_blank == follows_blank_line(text, @bytes_taken)
-    and (if @format is :marker(marker) {
-      @has_marker == has_marked_line(marker, text, @bytes_taken)
-    })
-    and if @format is :rows { @quotes.has_read(content(@format, text[..@bytes_taken])) }
-}
-
-fn Scanner.starts_document(self, line: [u8]) -> Bool {
-  match @format {
-    :lines => not is_blank(line)
-    :paragraphs => @follows_blank and not is_blank(line)
-    :marker(prefix) => line.starts_with(prefix)
-    :rows => not @quotes.is_open() and not is_blank(line)
+spec fn Reader.has_read(self, format: Format, text: [u8], end: Int) -> Bool {
+  match self {
+    :lines => format is :lines
+    :paragraphs(reader) => format is :paragraphs and reader.has_read(text, end)
+    :marker(reader) => format == :marker(reader.marker) and reader.has_read(text, end)
+    :rows(reader) => format is :rows and reader.has_read(text, end)
   }
 }
 
-fn is_blank(line: [u8]) -> Bool {
-  claim result == is_whitespace(line)
+fn Reader.new(format: Format) -> Reader {
+  match format {
+    :lines => :lines
+    :paragraphs => :paragraphs(paragraphs.Reader.new())
+    :marker(marker) => :marker(markers.Reader.new(marker))
+    :rows => :rows(csv_rows.Reader.new())
+  }
+}
 
-  line.trim().is_empty()
+fn Reader.add_line(edit self, line: [u8]) -> Role {
+  match edit self {
+    :lines => {
+      has_text = not is_blank(line)
+      Role { has_text, starts_document: has_text }
+    }
+    :paragraphs(reader) => reader.add_line(line)
+    :marker(reader) => reader.add_line(line)
+    :rows(reader) => reader.add_line(line)
+  }
+}
+
+// Fails if the file, now that it has ended, isn't in the format.
+fn Reader.check_end(self) {
+  match self {
+    :lines | :paragraphs(_) => {}
+    :marker(reader) => reader.check_end()
+    :rows(reader) => reader.check_end()
+  }
+}
+
+// Takes a file a line at a time. Each byte ends up in exactly one document, and blank lines go with
+// the document before them, so whole documents written in order divide the same way again.
+type Scanner {
+  reader: Reader,
+  offsets: List<Size> = [0],  // where the documents so far begin
+  bytes_taken: Size = 0,
+  has_text: Bool = false,
+}
+
+// Whether the scanner has taken the first lines of `text`.
+spec fn Scanner.has_read(self, format: Format, text: [u8]) -> Bool {
+  @bytes_taken <= text.size
+    and (@bytes_taken == 0 or @bytes_taken == text.size or text[@bytes_taken - 1] == '\n')
+    and @offsets == [0] + boundaries(format, text, @bytes_taken)
+    and @has_text == not is_whitespace(content(format, text[..@bytes_taken]))
+    and @reader.has_read(format, text, @bytes_taken)
 }
 
 fn Scanner.add_line(edit self, line: [u8]) {
-  claim @bytes_taken == old @bytes_taken + line.size and @format == old @format
-  claim every text: List<u8> {
-    if (old self).has_read(text) and line.size > 0 and line == line_from(text, old @bytes_taken) {
-      @has_read(text)
+  claim @bytes_taken == old @bytes_taken + line.size
+  claim every format: Format, text: List<u8> {
+    if (old self).has_read(format, text) and is_next_line(line, text, old @bytes_taken) {
+      @has_read(format, text)
     }
   }
 
   spec start = @bytes_taken
-  prove every text: List<u8> {
-    if @has_read(text) and line.size > 0 and line == line_from(text, start) {
-      boundaries(@format, text, start + line.size)
-        == boundaries(@format, text, start)
-          + if is_boundary(@format, text, start) { [start] } else { [] }
+  prove every format: Format, text: List<u8> {
+    if is_next_line(line, text, start) {
+      boundaries(format, text, start + line.size)
+        == boundaries(format, text, start)
+          + if is_boundary(format, text, start) { [start] } else { [] }
     }
   } by {
-    no_boundary_inside_a_line(@format, text, start, line.size)
+    no_boundary_inside_a_line(format, text, start, line.size)
   }
+
+  role = @reader.add_line(line)
 
   // Blank lines at the top of the file have no document before them, so they join the first.
-  if @has_text and @starts_document(line) { @offsets.push(@bytes_taken) }
-
-  if @format is :marker(marker) and not @has_marker { @has_marker = line.starts_with(marker) }
-
-  may_have_mark = @format is :rows and @bytes_taken == 0
-  unmarked = if may_have_mark { line.strip_prefix(byte_order_mark) else line } else { line }
-  if @format is :rows { @quotes.add(unmarked) }
-
+  if @has_text and role.starts_document { @offsets.push(@bytes_taken) }
+  @has_text = @has_text or role.has_text
   @bytes_taken += line.size
-  @follows_blank = is_blank(line)
-  @has_text = @has_text or not is_blank(unmarked)
-}
-
-// Reads on until a whole line is buffered, and returns its size, which is 0 at the end of the file.
-fn buffer_line(edit reader: io.Reader) -> Size {
-  claim reader.position() == (old reader).position()
-    and reader.name == old reader.name
-    and reader.end == old reader.end
-  claim if succeeds { result <= reader.buffered().size }
-  claim every text: List<u8> {
-    if succeeds
-        and reader.end == system.no_limit
-        and io.holds(reader.name, text)
-        and reader.position() <= text.size {
-      reader.buffered()[..result] == line_from(text, reader.position())
-    }
-  }
-
-  var searched: Size = 0
-  while reader.fill(searched + 1) > searched {
-    invariant searched <= reader.buffered().size and not reader.buffered()[..searched].has('\n')
-
-    if reader.buffered()[searched..].find('\n') is some(at) { return searched + at + 1 }
-    searched = reader.buffered().size
-  }
-
-  searched
 }
 
 // Returns where each document begins, and then where the last one ends.
@@ -217,32 +171,29 @@ pub fn find_offsets(file: io.File, format: Format) -> List<Size> {
     }
   }
 
-  var reader = file.reader(), scanner = Scanner { format }
+  var input = file.reader(), scanner = Scanner { reader: Reader.new(format) }
   loop {
-    invariant reader.name == file.name and reader.end == system.no_limit
-    invariant scanner.format == format and scanner.bytes_taken == reader.position()
+    invariant input.name == file.name and input.end == system.no_limit
+    invariant scanner.bytes_taken == input.position()
     invariant every text: List<u8> {
-      if io.holds(file.name, text) { scanner.has_read(text) }
+      if io.holds(file.name, text) { scanner.has_read(format, text) }
     }
 
-    size = buffer_line(edit reader)
+    size = buffer_line(edit input)
     if size == 0 { break }
 
     // Reading a file never waits, so the loop has to ask whether there's been a signal.
     if not tasks.yield_now() { fail file.error(:canceled) }
-    scanner.add_line(reader.buffered()[..size])
-    reader.skip(size)
+    scanner.add_line(input.buffered()[..size])
+    input.skip(size)
   }
 
-  if format is :rows and scanner.quotes.is_open() {
-    fail UnclosedQuote { line: scanner.quotes.opened_on }
+  // A blank file has no documents, whatever its format.
+  if scanner.has_text {
+    scanner.reader.check_end()
+    scanner.offsets.push(scanner.bytes_taken)
   }
 
-  if format is :marker(marker) and scanner.has_text and not scanner.has_marker {
-    fail MissingMarker { marker }
-  }
-
-  if scanner.has_text { scanner.offsets.push(scanner.bytes_taken) }
   scanner.offsets
 }
 

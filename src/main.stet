@@ -8,9 +8,10 @@ import system
 import tasks
 import unix
 import ./corpus { Corpus }
+import ./csv_rows
 import ./destination { Destination }
-import ./documents
 import ./keep
+import ./markers
 import ./meter
 import ./options { Options }
 import ./report
@@ -128,8 +129,8 @@ fn run_and_report_failure(given: Options) -> u8 {
     match e {
       options.Mistake(mistake) => io.report(2, "willitfit: {mistake.message}")
       corpus.Problem(problem) => io.report(2, "willitfit: {problem.message}")
-      documents.MissingMarker(missing) => io.report(2, "willitfit: {missing}")
-      documents.UnclosedQuote(quote) => io.report(2, "willitfit: {quote}")
+      markers.MissingMarker(missing) => io.report(2, "willitfit: {missing}")
+      csv_rows.UnclosedQuote(quote) => io.report(2, "willitfit: {quote}")
       destination.Refused(refusal) => io.report(2, "willitfit: {refusal}")
       meter.MeterFailed(failure) => io.report(2, "willitfit: {failure}")
       io.Error(failure) => io.report(2, "willitfit: {failure}")

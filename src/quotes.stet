@@ -1,5 +1,5 @@
 // Follows the quotes of a CSV file, inside which a newline doesn't end a row.
-import ./documents { is_whitespace }
+import ./lines { is_whitespace }
 
 // `closed` is just after a closing quote, where another goes on with the cell, since `""` stands
 // for a quote.
