@@ -400,8 +400,7 @@ fn widen(estimate: Amount, leeway: Leeway, least: Amount) -> Range {
 fn Forecast.unseen_growth(self, sample: Sample) -> Amount {
   claim identical(result, @allowance(sample))
 
-  largest = @runs.last_where(run => run.ending is :completed) else panic("curves need runs")
-  reach = max(size_of(sample).times(size_of(largest.sample), :both), 1.0)
+  reach = runs.reach(@runs, sample)
   growth = if are_quick(@runs) { reach * reach } else { reach }
   @resource.resolution * (growth - 1.0)
 }

@@ -95,8 +95,8 @@ fn needs(outlook: Outlook, whole: Sample) -> Text {
     return summary(title, time, memory)
   }
 
-  largest = outlook.runs.last_where(run => run.ending is :completed) else panic("curves need runs")
-  reach = runs.size_of(whole).times(runs.size_of(largest.sample), :both)
+  largest = runs.largest_completed(outlook.runs)
+  reach = runs.reach(outlook.runs, whole)
   title = "Forecast for the whole corpus, {number_text(reach)} times that sample:"
   remark = if runs.are_quick(outlook.runs) and reach > 10.0 { quick_remark } else { "" }
   curve_table(outlook.time, largest, whole)

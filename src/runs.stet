@@ -46,6 +46,17 @@ pub fn completed_points(runs: [Run], resource: Resource) -> List<Point> {
   completed.map(run => Point { size: size_of(run.sample), cost: run.used(resource) })
 }
 
+// The runs are in order of size, and one has to have completed.
+pub fn largest_completed(runs: [Run]) -> read Run {
+  runs.last_where(run => run.ending is :completed) else panic("no run has completed")
+}
+
+// How many times the text or the documents of the largest completed sample this one has, whichever
+// is more. It's 1 for a smaller sample.
+pub fn reach(runs: [Run], sample: Sample) -> F64 {
+  max(size_of(sample).times(size_of(largest_completed(runs).sample), :both), 1.0)
+}
+
 // Samples are quick if their times differ by less than 0.1 s. Times are whole microseconds, and
 // half of one is taken off so that 0.15 - 0.05, which rounds down, isn't less.
 const quick_spread = 0.0999995
