@@ -12,7 +12,8 @@ pub data Point { size: Extent, cost: Amount } where size.text >= 1.0, size.docum
 // What a cost follows. In `both`, a curve follows either, and may add a steady cost for the other.
 pub type Basis = text | documents | both
 
-type Measure = text | documents
+// A basis that counts a sample in just one way.
+type Measure = Basis where it is not :both
 
 fn Extent.in_terms_of(self, measure: Measure) -> F64 {
   if measure is :text { @text } else { @documents }
@@ -20,11 +21,8 @@ fn Extent.in_terms_of(self, measure: Measure) -> F64 {
 
 // How many times as large this is as `other`. In both, it's the greater of the two ratios.
 pub fn Extent.times(self, other: Extent, basis: Basis) -> F64 {
-  match basis {
-    :text => @text / other.text
-    :documents => @documents / other.documents
-    :both => max(@text / other.text, @documents / other.documents)
-  }
+  if basis is :both { return max(@text / other.text, @documents / other.documents) }
+  @in_terms_of(basis) / other.in_terms_of(basis)
 }
 
 // Every curve is a fixed cost plus terms that grow, and none of them is ever negative.
@@ -69,12 +67,8 @@ fn Curve.growths(self) -> List<List<Growth>> {
 }
 
 fn Curve.shapes(self, basis: Basis) -> List<List<Term>> {
-  match basis {
-    :text => @shapes_in(:text)
-    :documents => @shapes_in(:documents)
-    :both => with_steady_cost(@shapes_in(:documents), :text)
-      + with_steady_cost(@shapes_in(:text), :documents)
-  }
+  if basis is not :both { return @shapes_in(basis) }
+  with_steady_cost(@shapes_in(:documents), :text) + with_steady_cost(@shapes_in(:text), :documents)
 }
 
 fn Curve.shapes_in(self, measure: Measure) -> List<List<Term>> {
@@ -100,11 +94,7 @@ pub fn Fit.at(self, size: Extent) -> Amount {
 pub fn fit(curve: Curve, basis: Basis, points: [Point], resolution: F64) -> Fit {
   require points.size >= 1, resolution > 0.0
 
-  evidence = Evidence {
-    points,
-    resolution,
-    measure: if basis is :text { :text } else { :documents },
-  }
+  evidence = Evidence { points, resolution, measure: weighed_by(basis) }
 
   // The fixed cost can't come out negative on its own, since it's an average of the costs.
   var best = solve([fixed_cost], evidence) else panic("a fixed cost always fits")
@@ -117,6 +107,12 @@ pub fn fit(curve: Curve, basis: Basis, points: [Point], resolution: F64) -> Fit 
   }
 
   best
+}
+
+// A curve in both goes by documents, which double steadily. One long document can make the text
+// leap, and the samples before it, which show what a document costs, would then hardly count.
+fn weighed_by(basis: Basis) -> Measure {
+  if basis is :both { :documents } else { basis }
 }
 
 // The points that a curve is fitted to. `measure` says how much larger one is than another.

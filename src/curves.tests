@@ -34,6 +34,16 @@ test "costs that fall are fitted as flat" {
   expect fitted.at(even(1e8)) == fitted.at(even(1.0))
 }
 
+test "in both, a leap in text doesn't drown out the samples before it" {
+  points: List<Point> = [
+    Point { size: even(100.0), cost: 1.0 },
+    Point { size: Extent { text: 1e8, documents: 200.0 }, cost: 2.0 },
+  ]
+
+  expect fit(:constant, :both, points, 0.01).at(even(1.0)) < 1.5
+  expect fit(:constant, :text, points, 0.01).at(even(1.0)) > 1.9
+}
+
 test "whatever was measured, a fit is finite and never falls" (
   curve: Curve,
   first: u32,
