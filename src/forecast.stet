@@ -1,7 +1,7 @@
 // Tests each curve on the largest completed sample, and forecasts from those that do well.
 import ./curves { Amount, Basis, Curve, Extent, Fit, Point }
 import ./runs { Resource, Run, are_quick, completed_points, lower_bound, size_of }
-import ./samples { Sample }
+import ./samples { Draw, Sample }
 
 // Three samples to settle a curve's three coefficients, and one to test it on.
 pub const samples_needed = 4
@@ -38,32 +38,32 @@ pub type Forecast {
   pub readonly candidates: List<Candidate>,  // empty if too few samples were completed
 }
 
-// The runs are in order of size. `is_uneven` is whether the corpus's documents differ in length.
-pub fn Forecast.new(runs: [Run], resource: Resource, is_uneven: Bool = false) -> Forecast {
+// The runs are in order of size.
+pub fn Forecast.new(runs: [Run], resource: Resource, to_try: [(Curve, Basis)]) -> Forecast {
   claim result.resource == resource and identical(result.runs, runs)
   claim identical(
     result.candidates,
-    test_curves(completed_points(runs, resource), resource, is_uneven),
+    test_curves(completed_points(runs, resource), resource, to_try),
   )
 
-  candidates = test_curves(completed_points(runs, resource), resource, is_uneven)
+  candidates = test_curves(completed_points(runs, resource), resource, to_try)
   Forecast { resource, runs, candidates }
 }
 
 // Documents of one length are just a measure of the text, so they need no curves of their own. Only
 // the two curves that already have a linear term are tried in both, since the others would then
 // follow the noise.
-fn curves_to_try(is_uneven: Bool) -> List<(Curve, Basis)> {
+pub fn curves_to_try(draw: Draw) -> List<(Curve, Basis)> {
   claim every curve: Curve, basis: Basis {
     result.has((curve, basis)) == match basis {
       :text => true
-      :documents => is_uneven and curve is not :constant
-      :both => is_uneven and curve is :linear | :quadratic
+      :documents => draw.is_uneven and curve is not :constant
+      :both => draw.is_uneven and curve is :linear | :quadratic
     }
   }
 
   in_text = Curve.all.map(curve => (curve, Basis.text))
-  if not is_uneven { return in_text }
+  if not draw.is_uneven { return in_text }
 
   in_documents =
     Curve.all.filter(curve => curve is not :constant).map(curve => (curve, Basis.documents))
@@ -102,12 +102,10 @@ spec fn was_tested(candidate: Candidate, points: [Point], resolution: F64) -> Bo
       == max(max(low - last.cost, last.cost - high), 0.0) / (last.cost + resolution)
 }
 
-fn test_curves(points: [Point], resource: Resource, is_uneven: Bool) -> List<Candidate> {
+fn test_curves(points: [Point], resource: Resource, to_try: [(Curve, Basis)]) -> List<Candidate> {
   // Every curve is tried, as soon as there are four points.
-  claim result.size == if points.size >= 4 { curves_to_try(is_uneven).size } else { 0 }
-  claim every i, candidate in result {
-    (candidate.curve, candidate.basis) == curves_to_try(is_uneven)[i]
-  }
+  claim result.size == if points.size >= 4 { to_try.size } else { 0 }
+  claim every i, candidate in result { (candidate.curve, candidate.basis) == to_try[i] }
 
   claim every candidate in result { was_tested(candidate, points, resource.resolution) }
   claim every candidate in result {
@@ -121,7 +119,7 @@ fn test_curves(points: [Point], resource: Resource, is_uneven: Bool) -> List<Can
 
   smaller = points[..points.size - 1]
   Point { size, cost } = points[points.size - 1]
-  curves_to_try(is_uneven).map(((curve, basis)) => {
+  to_try.map(((curve, basis)) => {
     predicted = predict(curve, basis, smaller, resource.resolution, size)
     error = max(max(predicted.low - cost, cost - predicted.high), 0.0)
     miss = error / (cost + resource.resolution)
@@ -135,24 +133,28 @@ pub proof fn prediction_is_blind(
   one: [Point],
   other: [Point],
   resource: Resource,
-  is_uneven: Bool,
+  to_try: [(Curve, Basis)],
 ) {
   require one.size == other.size >= 1
   require identical(one[..one.size - 1], other[..other.size - 1])
   require identical(one[one.size - 1].size, other[other.size - 1].size)
 
-  claim if test_curves(one, resource, is_uneven) returns first
-      and test_curves(other, resource, is_uneven) returns second {
+  claim if test_curves(one, resource, to_try) returns first
+      and test_curves(other, resource, to_try) returns second {
     every i, candidate in first { candidate.predicted == second[i].predicted }
   }
 }
 
 // An unfinished run changes no curve, prediction or miss, whatever it had used.
-pub proof fn unfinished_run_changes_no_curve(all: [Run], resource: Resource, is_uneven: Bool) {
+pub proof fn unfinished_run_changes_no_curve(
+  all: [Run],
+  resource: Resource,
+  to_try: [(Curve, Basis)],
+) {
   require all.last() is some(last) and last.ending is not :completed
 
-  claim if Forecast.new(all, resource, is_uneven) returns with_it
-      and Forecast.new(all[..all.size - 1], resource, is_uneven) returns without_it {
+  claim if Forecast.new(all, resource, to_try) returns with_it
+      and Forecast.new(all[..all.size - 1], resource, to_try) returns without_it {
     identical(with_it.candidates, without_it.candidates)
   }
 }

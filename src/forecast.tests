@@ -1,5 +1,5 @@
 import random
-import ./made_up { ladder, run_of, sample_of }
+import ./made_up { forecast_of, ladder, run_of, sample_of }
 
 const whole = sample_of(2_000_000)
 
@@ -11,20 +11,20 @@ fn Forecast.curves_that_are(self, standing: Standing) -> List<Curve> {
 
 // The top comes from n log n, which misses by 9% and so is covered too.
 test "linear growth gets a range around the truth, at 156 times the largest sample" {
-  forecast = Forecast.new(timed(n => 0.05 + n / 1000.0), :time)
+  forecast = forecast_of(timed(n => 0.05 + n / 1000.0), :time)
   expect forecast.curves_that_are(:covered) == [:linear, :n_log_n, :quadratic, :power_law]
   range = forecast.range(whole)
   expect range.low.is_near(1357.0, 1.0) and range.high.is_near(6003.0, 1.0)
 }
 
 test "quadratic growth is found while the linear part is still the larger" {
-  forecast = Forecast.new(timed(n => n / 1000.0 + n * n / 2e7), :time)
+  forecast = forecast_of(timed(n => n / 1000.0 + n * n / 2e7), :time)
   expect not forecast.curves_that_are(:covered).has(:linear)
   expect forecast.range(whole).low <= 202_000.0 <= forecast.range(whole).high
 }
 
 test "the largest sample has no say in its own prediction" {
-  forecast = Forecast.new(timed(n => if n > 10_000.0 { 99.0 } else { n / 1000.0 }), :time)
+  forecast = forecast_of(timed(n => if n > 10_000.0 { 99.0 } else { n / 1000.0 }), :time)
   linear = forecast.candidates[Int(Curve.linear)]
   expect linear.predicted.low == linear.predicted.high
   expect linear.predicted.low.is_near(12.8, 1e-6) and linear.miss.is_near(0.87, 0.01)
@@ -32,23 +32,23 @@ test "the largest sample has no say in its own prediction" {
 
 // A wobble of 0.4 MB could be linear growth, which would come to 60 MB. As a cubic it'd be 1.5 TB.
 test "memory that only wobbles isn't forecast to explode" {
-  range = Forecast.new(ladder(n => n / 1000.0, n => 1e7 + 2e5 * n.sin()), :memory).range(whole)
+  range = forecast_of(ladder(n => n / 1000.0, n => 1e7 + 2e5 * n.sin()), :memory).range(whole)
   expect 1e7 < range.low and range.high < 1.7e8
 
   // Quick samples add 12.1 GB for an unseen square, and no more.
-  quick = Forecast.new(ladder(_ => 1.0, n => 1e7 + 2e5 * n.sin()), :memory).range(whole)
+  quick = forecast_of(ladder(_ => 1.0, n => 1e7 + 2e5 * n.sin()), :memory).range(whole)
   expect quick.low == range.low and quick.high < 1.23e10
 }
 
 // At 30 bytes a document, the largest sample adds 0.4 MB and the whole corpus 60 MB.
 test "the range allows for growth that was too slight to measure" {
-  expect Forecast.new(ladder(n => n / 1000.0, _ => 3e6), :memory).range(whole).high > 6.3e7
+  expect forecast_of(ladder(n => n / 1000.0, _ => 3e6), :memory).range(whole).high > 6.3e7
 }
 
 // The range of a steady 3 MB at 16 times the largest sample, given the times in microseconds.
 fn steady_memory(smallest: Int, others: Int) -> Range {
   all_runs = ladder(n => F64(if n == 100.0 { smallest } else { others }) / 1e6, _ => 3e6)
-  Forecast.new(all_runs, :memory).range(sample_of(204_800))
+  forecast_of(all_runs, :memory).range(sample_of(204_800))
 }
 
 // The top allows for 0.5 MB 255 times if the samples are quick, and otherwise 15 times.
@@ -65,40 +65,40 @@ test "only the smallest and the largest completed sample say whether samples are
     ladder(_ => 1.0, _ => 3e6) + [run_of(25_600, :stopped(:time), 60.0, 3e6)],
   )
 
-  expect Forecast.new(all_runs, :memory).range(sample_of(204_800)).high > 255.0 * 5e5
+  expect forecast_of(all_runs, :memory).range(sample_of(204_800)).high > 255.0 * 5e5
 }
 
 test "a stopped run changes no curve" (seconds: u16, limit: Resource) {
   completed = timed(n => n / 1000.0)
   with_stop = completed + [run_of(25_600, :stopped(limit), F64(seconds), 1e7)]
-  expect Forecast.new(with_stop, :time).candidates == Forecast.new(completed, :time).candidates
+  expect forecast_of(with_stop, :time).candidates == forecast_of(completed, :time).candidates
 }
 
 test "a run that's stopped early doesn't pull the forecast down" {
   completed = timed(n => n / 1000.0)
   with_stop = completed + [run_of(25_600, :stopped(:time), 13.0, 1e7)]
-  expect Forecast.new(with_stop, :time).range(whole) == Forecast.new(completed, :time).range(whole)
+  expect forecast_of(with_stop, :time).range(whole) == forecast_of(completed, :time).range(whole)
 }
 
 test "a stopped run rules out the curves that it has outgrown" {
   completed = timed(n => 10.0 + n / 12_800.0)
-  expect Forecast.new(completed, :time).curves_that_are(:covered).has(:constant)
+  expect forecast_of(completed, :time).curves_that_are(:covered).has(:constant)
 
-  forecast = Forecast.new(completed + [run_of(25_600, :stopped(:memory), 13.0, 1e9)], :time)
+  forecast = forecast_of(completed + [run_of(25_600, :stopped(:memory), 13.0, 1e9)], :time)
   expect forecast.curves_that_are(:outgrown).has(:constant)
   expect forecast.curves_that_are(:covered).has(:linear)
 }
 
 test "there's no top if a stopped run has outgrown every good curve" {
   all_runs = timed(n => n / 1000.0) + [run_of(25_600, :stopped(:time), 60.0, 1e7)]
-  expect Forecast.new(all_runs, :time).range(whole) == Range { low: 60.0, high: F64.infinity() }
+  expect forecast_of(all_runs, :time).range(whole) == Range { low: 60.0, high: F64.infinity() }
 }
 
 // The line predicts 25.6 s. With 10% for error and 10 ms for noise, that allows 28.17 s.
 test "a stopped run rules a curve out only beyond its room for error" {
   completed = timed(n => n / 1000.0)
   (seconds, standing) = each((25.6, Standing.covered), (28.1, :covered), (28.2, :outgrown))
-  forecast = Forecast.new(completed + [run_of(25_600, :stopped(:time), seconds, 1e7)], :time)
+  forecast = forecast_of(completed + [run_of(25_600, :stopped(:time), seconds, 1e7)], :time)
   expect forecast.curves_that_are(standing).has(:linear)
 }
 
@@ -107,14 +107,14 @@ test "whatever was measured, a run that's stopped at once leaves the range as it
   limit: Resource,
 ) {
   completed = List.filled_by(5, step => run_of(1 << step, :completed, F64(costs[step]), 1e7))
-  forecast = Forecast.new(completed + [run_of(32, :stopped(limit), 0.0, 0.0)], :time)
-  expect forecast.range(whole) == Forecast.new(completed, :time).range(whole)
+  forecast = forecast_of(completed + [run_of(32, :stopped(limit), 0.0, 0.0)], :time)
+  expect forecast.range(whole) == forecast_of(completed, :time).range(whole)
 }
 
 test "too few completed samples give only a lower bound" {
   all_runs = timed(n => n / 100.0)[..3] + [run_of(800, :stopped(:time), 5.0, 1e7)]
-  expect Forecast.new(all_runs, :time).range(whole) == Range { low: 5.0, high: F64.infinity() }
-  expect Forecast.new([], :time).range(whole) == Range { low: 0.0, high: F64.infinity() }
+  expect forecast_of(all_runs, :time).range(whole) == Range { low: 5.0, high: F64.infinity() }
+  expect forecast_of([], :time).range(whole) == Range { low: 0.0, high: F64.infinity() }
 }
 
 table Growth | exponent: F64 | linear_share: F64 {
@@ -136,7 +136,7 @@ test "with 3% noise, 9 ranges in 10 hold the truth at 16 times the largest sampl
   var rng = random.new(1), hits = 0
   for _ in 0..40 {
     noisy = timed(n => growth.seconds(n) * (1.0 + 0.03 * rng.normal()))
-    range = Forecast.new(noisy, :time).range(sample_of(204_800))
+    range = forecast_of(noisy, :time).range(sample_of(204_800))
     if range.low <= growth.seconds(204_800.0) <= range.high { hits += 1 }
   }
 
@@ -146,13 +146,13 @@ test "with 3% noise, 9 ranges in 10 hold the truth at 16 times the largest sampl
 test "whatever was measured, costs that stay within a factor of two have a top" (costs: [u8; 5]) {
   completed =
     List.filled_by(5, step => run_of(1 << step, :completed, 256.0 + F64(costs[step]), 1e7))
-  expect Forecast.new(completed, :time).range(whole).high.is_finite()
+  expect forecast_of(completed, :time).range(whole).high.is_finite()
 }
 
 test "a leap that a curve can follow leaves the forecast its top" {
   factor = each(1.5, 3.0, 5.0)
   leaping = timed(n => if n > 10_000.0 { factor } else { 1.0 })
-  expect Forecast.new(leaping, :time).range(whole).high.is_finite()
+  expect forecast_of(leaping, :time).range(whole).high.is_finite()
 }
 
 type Rung = Int where 1 <= it <= 7
@@ -170,7 +170,7 @@ test "after a leap in cost, the top of the range still grows with the corpus" (
   leaping = timed(n => growth.seconds(n) * if n >= F64(100 << leap_at) { factor } else { 1.0 })
   truth = factor * growth.seconds(F64(12_800 << reach))
   in_proportion = leaping[7].seconds * F64(1 << reach)
-  top = Forecast.new(leaping, :time).range(sample_of(12_800 << reach)).high
+  top = forecast_of(leaping, :time).range(sample_of(12_800 << reach)).high
   expect top >= 0.8 * min(truth, in_proportion)
 }
 
@@ -200,7 +200,7 @@ fn holds_what_is_allowed_for(
 ) -> Bool {
   quick = List.filled_by(8, step => costed_run(100 << step, time, memory))
   full = costed_run(12_800 << reach, time.allowed_for(), memory.allowed_for())
-  Forecast.new(quick, resource).range(full.sample).high >= full.used(resource)
+  forecast_of(quick, resource).range(full.sample).high >= full.used(resource)
 }
 
 test "from quick samples, the top holds a fixed cost, a linear one and an unseen square" (
@@ -213,7 +213,7 @@ test "from quick samples, the top holds a fixed cost, a linear one and an unseen
 }
 
 // This square is within the noise of the smaller samples, so the quadratic curve fails its test,
-// and the top is 355 MB where the whole cost is 359 MB. NOTES.md has this as an open question.
+// and the top is 355 MB where the whole cost is 359 MB. README.md gives this as a limit.
 expect holds_what_is_allowed_for(
   Cost { fixed: 0, linear: 0, square: 0 },
   Cost { fixed: 0, linear: 17, square: 27 },
@@ -221,7 +221,9 @@ expect holds_what_is_allowed_for(
   4,
 )
 
-fn uneven(all_runs: [Run]) -> Forecast { Forecast.new(all_runs, :time, is_uneven: true) }
+fn uneven(all_runs: [Run]) -> Forecast {
+  Forecast.new(all_runs, :time, curves_to_try(Draw.new([99, 100], 1)))
+}
 
 // The runs, with a document of 100 MB in those that have at least `from` documents.
 fn with_long_document(from: Size, seconds: fn(F64, F64) -> F64) -> List<Run> {
@@ -237,7 +239,7 @@ fn with_long_document(from: Size, seconds: fn(F64, F64) -> F64) -> List<Run> {
 }
 
 test "documents have curves of their own only if they differ in length" {
-  even = Forecast.new(timed(n => n / 1000.0), :time).candidates
+  even = forecast_of(timed(n => n / 1000.0), :time).candidates
   expect even.map(each => (each.curve, each.basis)) == Curve.all.map(curve => (curve, Basis.text))
   expect uneven(timed(n => n / 1000.0)).candidates[..even.size] == even
 }

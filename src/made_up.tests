@@ -1,6 +1,7 @@
 // Runs for tests, of a corpus whose documents have 99 bytes each.
-import ./runs { Ending, Run }
-import ./samples { Sample }
+import ./forecast { Forecast, curves_to_try }
+import ./runs { Ending, Resource, Run }
+import ./samples { Draw, Sample }
 
 pub fn sample_of(documents: Size) -> Sample { Sample { documents, bytes: documents * 99 } }
 
@@ -14,4 +15,8 @@ pub fn ladder(seconds: fn(F64) -> F64, memory: fn(F64) -> F64) -> List<Run> {
     documents = 100 << step
     run_of(documents, :completed, seconds(F64(documents)), memory(F64(documents)))
   })
+}
+
+pub fn forecast_of(runs: [Run], resource: Resource) -> Forecast {
+  Forecast.new(runs, resource, curves_to_try(Draw.new([99, 99], 1)))
 }

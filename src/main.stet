@@ -84,7 +84,7 @@ claim before report.run_row(row) {
 claim before report.conclusion(outlook, draw) {
   last survey.conduct(_, sampled, _, _) returned results
     and identical(draw, sampled)
-    and identical(outlook, Outlook.new(results.runs, outlook.capacity, draw.is_uneven))
+    and identical(outlook, Outlook.new(results.runs, outlook.capacity, draw))
 }
 
 // The runs are in order of size, so the last that completed is the largest.
@@ -112,7 +112,7 @@ fn run(given: Options) -> u8 {
 
   Console.print(report.heading(draw.whole(), texts.skipped, plan.limits))
   results = survey.conduct(texts, draw, plan, run => Console.print(report.run_row(run)))
-  outlook = Outlook.new(results.runs, given.capacity(available), draw.is_uneven)
+  outlook = Outlook.new(results.runs, given.capacity(available), draw)
   io.write_stdout(report.interruption(results) + report.conclusion(outlook, draw))
   if not keep.carry_out(request, texts, draw, outlook) { return 1 }
 

@@ -1,4 +1,4 @@
-import ./made_up { ladder, sample_of }
+import ./made_up { forecast_of, ladder, sample_of }
 
 fn counts(lengths: [Size], documents: Size, bytes: Size) -> List<Size> {
   divide(lengths, Sample { documents, bytes }).map(part => part.documents())
@@ -46,7 +46,7 @@ test "names have the width of the last number, and so sort in order" {
 }
 
 // A millisecond for each document of 99 bytes.
-fn linear_time() -> Forecast { Forecast.new(ladder(n => n / 1000.0, _ => 1e6), :time) }
+fn linear_time() -> Forecast { forecast_of(ladder(n => n / 1000.0, _ => 1e6), :time) }
 
 test "a part is timed as the smallest sample with its documents and its bytes" {
   draw = Draw.new(List.filled(100_000, Size(99)), 1)
@@ -58,7 +58,7 @@ test "a part is timed as the smallest sample with its documents and its bytes" {
 }
 
 test "without a forecast, the parts' time has no top" {
-  time = Forecast.new(linear_time().runs[..3], :time)
+  time = forecast_of(linear_time().runs[..3], :time)
   draw = Draw.new([99], 1)
   expect total_time([Part { start: 0, end: 1, bytes: 99 }], time, draw) == F64.infinity()
 }

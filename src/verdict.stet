@@ -1,6 +1,6 @@
 // Decides how much of the corpus is likely to fit the machine.
 import ./curves { Amount }
-import ./forecast { Forecast }
+import ./forecast { Forecast, curves_to_try }
 import ./runs { Run, lower_bound }
 import ./samples { Draw, Sample }
 
@@ -19,13 +19,14 @@ pub type Outlook {
   claim identical(@time.runs, @runs) and @time.resource == :time
   claim identical(@memory.runs, @runs) and @memory.resource == :memory
 
-pub fn Outlook.new(runs: [Run], capacity: Capacity, is_uneven: Bool) -> Outlook {
+pub fn Outlook.new(runs: [Run], capacity: Capacity, draw: Draw) -> Outlook {
   claim identical(result.runs, runs) and identical(result.capacity, capacity)
-  claim identical(result.time, Forecast.new(runs, :time, is_uneven))
-  claim identical(result.memory, Forecast.new(runs, :memory, is_uneven))
+  claim identical(result.time, Forecast.new(runs, :time, curves_to_try(draw)))
+  claim identical(result.memory, Forecast.new(runs, :memory, curves_to_try(draw)))
 
-  time = Forecast.new(runs, :time, is_uneven)
-  memory = Forecast.new(runs, :memory, is_uneven)
+  to_try = curves_to_try(draw)
+  time = Forecast.new(runs, :time, to_try)
+  memory = Forecast.new(runs, :memory, to_try)
   Outlook { runs, capacity, time, memory }
 }
 

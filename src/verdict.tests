@@ -9,7 +9,7 @@ fn linear_runs() -> List<Run> { ladder(n => n / 1000.0, n => 1e4 * n) }
 
 fn answer(all_runs: [Run], memory: F64, seconds: Amount? = none) -> (Verdict, Int?) {
   draw = corpus_of(100_000)
-  outlook = Outlook.new(all_runs, Capacity { memory, seconds }, draw.is_uneven)
+  outlook = Outlook.new(all_runs, Capacity { memory, seconds }, draw)
   (outlook.verdict(draw.whole()), outlook.biggest_sample(draw)?.documents)
 }
 
@@ -69,7 +69,7 @@ test "the search agrees with trying every size" (
 
   draw = corpus_of(100)
   capacity = Capacity { memory: F64(memory) * 1e6, seconds: deadline.map(n => Amount(F64(n))) }
-  outlook = Outlook.new(all_runs, capacity, draw.is_uneven)
+  outlook = Outlook.new(all_runs, capacity, draw)
   biggest = outlook.biggest_sample(draw)?.documents else 0
   for documents in 1..=100 {
     expect (outlook.verdict(draw.sample(documents)) is :fits) == (documents <= biggest)
@@ -116,7 +116,7 @@ test "steady costs for documents and bytes are in every forecast, however uneven
   var all_runs = samples.sizes(6, 100).map(documents => script.run_on(draw.sample(documents)))
   if is_last_stopped { all_runs[4].ending = :stopped(:memory) }
 
-  outlook = Outlook.new(all_runs, capacity, draw.is_uneven)
+  outlook = Outlook.new(all_runs, capacity, draw)
   for growth in [outlook.time, outlook.memory] {
     range = growth.range(draw.whole())
     expect range.low <= full_run.used(growth.resource) <= range.high < F64.infinity()
