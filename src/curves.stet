@@ -3,6 +3,8 @@
 // Seconds, or bytes of memory. The rule also keeps out NaN.
 pub type Amount = F64 where it >= 0.0
 
+pub data Range { low: Amount, high: Amount }
+
 // How big a sample is, counted in two ways.
 pub data Extent { text: F64, documents: F64 }
 

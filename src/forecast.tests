@@ -1,33 +1,21 @@
 import random
-import ./made_up { forecast_of, ladder, run_of, sample_of }
+import ./made_up { curves_that_are, forecast_of, ladder, run_of, sample_of, timed, uneven_trial_of }
+import ./runs { Resource }
 
 const whole = sample_of(2_000_000)
-
-fn timed(seconds: fn(F64) -> F64) -> List<Run> { ladder(seconds, _ => 1e7) }
-
-fn Forecast.curves_that_are(self, standing: Standing) -> List<Curve> {
-  @candidates.filter(each => @standing(each) == standing).map(each => each.curve)
-}
 
 // The top comes from n log n, which misses by 9% and so is covered too.
 test "linear growth gets a range around the truth, at 156 times the largest sample" {
   forecast = forecast_of(timed(n => 0.05 + n / 1000.0), :time)
-  expect forecast.curves_that_are(:covered) == [:linear, :n_log_n, :quadratic, :power_law]
+  expect curves_that_are(:covered, forecast.trial) == [:linear, :n_log_n, :quadratic, :power_law]
   range = forecast.range(whole)
   expect range.low.is_near(1357.0, 1.0) and range.high.is_near(6003.0, 1.0)
 }
 
 test "quadratic growth is found while the linear part is still the larger" {
   forecast = forecast_of(timed(n => n / 1000.0 + n * n / 2e7), :time)
-  expect not forecast.curves_that_are(:covered).has(:linear)
+  expect not curves_that_are(:covered, forecast.trial).has(:linear)
   expect forecast.range(whole).low <= 202_000.0 <= forecast.range(whole).high
-}
-
-test "the largest sample has no say in its own prediction" {
-  forecast = forecast_of(timed(n => if n > 10_000.0 { 99.0 } else { n / 1000.0 }), :time)
-  linear = forecast.candidates[Int(Curve.linear)]
-  expect linear.predicted.low == linear.predicted.high
-  expect linear.predicted.low.is_near(12.8, 1e-6) and linear.miss.is_near(0.87, 0.01)
 }
 
 // A wobble of 0.4 MB could be linear growth, which would come to 60 MB. As a cubic it'd be 1.5 TB.
@@ -68,38 +56,15 @@ test "only the smallest and the largest completed sample say whether samples are
   expect forecast_of(all_runs, :memory).range(sample_of(204_800)).high > 255.0 * 5e5
 }
 
-test "a stopped run changes no curve" (seconds: u16, limit: Resource) {
-  completed = timed(n => n / 1000.0)
-  with_stop = completed + [run_of(25_600, :stopped(limit), F64(seconds), 1e7)]
-  expect forecast_of(with_stop, :time).candidates == forecast_of(completed, :time).candidates
-}
-
 test "a run that's stopped early doesn't pull the forecast down" {
   completed = timed(n => n / 1000.0)
   with_stop = completed + [run_of(25_600, :stopped(:time), 13.0, 1e7)]
   expect forecast_of(with_stop, :time).range(whole) == forecast_of(completed, :time).range(whole)
 }
 
-test "a stopped run rules out the curves that it has outgrown" {
-  completed = timed(n => 10.0 + n / 12_800.0)
-  expect forecast_of(completed, :time).curves_that_are(:covered).has(:constant)
-
-  forecast = forecast_of(completed + [run_of(25_600, :stopped(:memory), 13.0, 1e9)], :time)
-  expect forecast.curves_that_are(:outgrown).has(:constant)
-  expect forecast.curves_that_are(:covered).has(:linear)
-}
-
 test "there's no top if a stopped run has outgrown every good curve" {
   all_runs = timed(n => n / 1000.0) + [run_of(25_600, :stopped(:time), 60.0, 1e7)]
   expect forecast_of(all_runs, :time).range(whole) == Range { low: 60.0, high: F64.infinity() }
-}
-
-// The line predicts 25.6 s. With 10% for error and 10 ms for noise, that allows 28.17 s.
-test "a stopped run rules a curve out only beyond its room for error" {
-  completed = timed(n => n / 1000.0)
-  (seconds, standing) = each((25.6, Standing.covered), (28.1, :covered), (28.2, :outgrown))
-  forecast = forecast_of(completed + [run_of(25_600, :stopped(:time), seconds, 1e7)], :time)
-  expect forecast.curves_that_are(standing).has(:linear)
 }
 
 test "whatever was measured, a run that's stopped at once leaves the range as it was" (
@@ -221,9 +186,7 @@ expect holds_what_is_allowed_for(
   4,
 )
 
-fn uneven(all_runs: [Run]) -> Forecast {
-  Forecast.new(all_runs, :time, curves_to_try(Draw.new([99, 100], 1)))
-}
+fn uneven(all_runs: [Run]) -> Forecast { Forecast { trial: uneven_trial_of(all_runs) } }
 
 // The runs, with a document of 100 MB in those that have at least `from` documents.
 fn with_long_document(from: Size, seconds: fn(F64, F64) -> F64) -> List<Run> {
@@ -236,12 +199,6 @@ fn with_long_document(from: Size, seconds: fn(F64, F64) -> F64) -> List<Run> {
 
     Run { ..run, sample, seconds: seconds(F64(documents), F64(sample.bytes)) }
   })
-}
-
-test "documents have curves of their own only if they differ in length" {
-  even = forecast_of(timed(n => n / 1000.0), :time).candidates
-  expect even.map(each => (each.curve, each.basis)) == Curve.all.map(curve => (curve, Basis.text))
-  expect uneven(timed(n => n / 1000.0)).candidates[..even.size] == even
 }
 
 // The whole corpus has 4 times the documents, and another long one.

@@ -58,7 +58,7 @@ test "a part is timed as the smallest sample with its documents and its bytes" {
 }
 
 test "without a forecast, the parts' time has no top" {
-  time = forecast_of(linear_time().runs[..3], :time)
+  time = forecast_of(linear_time().trial.runs[..3], :time)
   draw = Draw.new([99], 1)
   expect total_time([Part { start: 0, end: 1, bytes: 99 }], time, draw) == F64.infinity()
 }

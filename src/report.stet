@@ -1,13 +1,14 @@
 // Words the results for the user.
 import printf
 import unicode
-import ./curves { Amount, Basis }
-import ./forecast { Forecast, Range, Standing }
+import ./curves { Amount, Basis, Range }
+import ./forecast { Forecast }
 import ./meter { Limits }
 import ./parts { Part }
 import ./runs { Resource, Run }
 import ./samples { Draw, Sample }
 import ./survey { Survey }
+import ./trials { Standing }
 import ./verdict { Capacity, Outlook, Verdict }
 
 // The lines that are printed before the first run.
@@ -91,7 +92,7 @@ fn needs(outlook: Outlook, whole: Sample) -> Text {
   time = range_text(outlook.time, whole)
   memory = range_text(outlook.memory, whole)
   if not outlook.has_curves() {
-    title = "A forecast needs {forecast.samples_needed} completed samples. For the whole corpus:"
+    title = "A forecast needs {trials.samples_needed} completed samples. For the whole corpus:"
     return summary(title, time, memory)
   }
 
@@ -114,17 +115,18 @@ fn summary(title: Str, time: Str, memory: Str) -> Text {
 }
 
 fn curve_table(growth: Forecast, largest: Run, whole: Sample) -> Text {
-  resource = growth.resource
+  trial = growth.trial
+  resource = trial.resource
   var rows: List<List<Text>> = [["", "curve", "predicted", "miss", "whole corpus"]]
-  for candidate in growth.candidates {
-    if candidate.basis is not :text and growth.standing(candidate) is :worse { continue }
+  for candidate in trial.candidates {
+    if candidate.basis is not :text and trial.standing(candidate) is :worse { continue }
     rows.push([
       "",
       "{candidate.curve.title}{basis_text(candidate.basis)}",
       prediction_text(candidate.predicted, resource),
       "{(candidate.miss * 100.0).to_fixed(0)}%",
       amount_text(growth.estimate(candidate, whole), resource),
-      standing_text(growth.standing(candidate)),
+      standing_text(trial.standing(candidate)),
     ])
   }
 
@@ -157,12 +159,13 @@ table verdict_text(verdict: Verdict) -> Str {
 }
 
 fn range_text(growth: Forecast, whole: Sample) -> Text {
+  trial = growth.trial
   range = growth.range(whole)
-  low = amount_text(range.low, growth.resource)
-  if range.high.is_finite() { return "{low} to {amount_text(range.high, growth.resource)}" }
-  if growth.candidates.is_empty() { return "at least {low}" }
+  low = amount_text(range.low, trial.resource)
+  if range.high.is_finite() { return "{low} to {amount_text(range.high, trial.resource)}" }
+  if trial.candidates.is_empty() { return "at least {low}" }
 
-  cause = if growth.candidates.any(candidate => growth.standing(candidate) is :covered) {
+  cause = if trial.candidates.any(candidate => trial.standing(candidate) is :covered) {
     "The best curves fall far short of that sample"
   } else {
     "The unfinished run outgrew the best curves"

@@ -1,8 +1,9 @@
 // Decides how much of the corpus is likely to fit the machine.
 import ./curves { Amount }
-import ./forecast { Forecast, curves_to_try }
+import ./forecast { Forecast }
 import ./runs { Run, lower_bound }
 import ./samples { Draw, Sample }
+import ./trials { Trial, curves_to_try }
 
 // What the full run may use. `seconds` is none if it may take as long as it needs.
 pub data Capacity { memory: Amount, seconds: Amount? }
@@ -16,21 +17,21 @@ pub type Outlook {
   pub readonly time: Forecast,
   pub readonly memory: Forecast,
 }
-  claim identical(@time.runs, @runs) and @time.resource == :time
-  claim identical(@memory.runs, @runs) and @memory.resource == :memory
+  claim identical(@time.trial.runs, @runs) and @time.trial.resource == :time
+  claim identical(@memory.trial.runs, @runs) and @memory.trial.resource == :memory
 
 pub fn Outlook.new(runs: [Run], capacity: Capacity, draw: Draw) -> Outlook {
   claim identical(result.runs, runs) and identical(result.capacity, capacity)
-  claim identical(result.time, Forecast.new(runs, :time, curves_to_try(draw)))
-  claim identical(result.memory, Forecast.new(runs, :memory, curves_to_try(draw)))
+  claim identical(result.time.trial, Trial.new(runs, :time, curves_to_try(draw)))
+  claim identical(result.memory.trial, Trial.new(runs, :memory, curves_to_try(draw)))
 
   to_try = curves_to_try(draw)
-  time = Forecast.new(runs, :time, to_try)
-  memory = Forecast.new(runs, :memory, to_try)
+  time = Forecast { trial: Trial.new(runs, :time, to_try) }
+  memory = Forecast { trial: Trial.new(runs, :memory, to_try) }
   Outlook { runs, capacity, time, memory }
 }
 
-pub fn Outlook.has_curves(self) -> Bool { not @time.candidates.is_empty() }
+pub fn Outlook.has_curves(self) -> Bool { not @time.trial.candidates.is_empty() }
 
 // The run of the whole corpus, if the samples grew that far and it completed.
 pub fn Outlook.full_run(self, whole: Sample) -> Run? {
@@ -55,10 +56,10 @@ spec fn was_only_seen_to_fit(sample: Sample, runs: [Run], capacity: Capacity) ->
 // Whether the top of the range is under what's available, or a completed run that contained the
 // sample was.
 spec fn has_room(forecast: Forecast, sample: Sample, available: Amount) -> Bool {
-  forecast.range(sample).high < available or any run in forecast.runs {
+  forecast.range(sample).high < available or any run in forecast.trial.runs {
     run.ending is :completed
       and run.sample.documents >= sample.documents
-      and run.used(forecast.resource) < available
+      and run.used(forecast.trial.resource) < available
   }
 }
 
@@ -117,13 +118,13 @@ fn judge(forecast: Forecast, sample: Sample, capacity: Amount?) -> Verdict {
 
   // A completed run that contained the sample settles it, wherever the range is, unless the sample
   // or a smaller one has been seen not to fit.
-  was_seen_to_fit = forecast.runs.any(run => {
+  was_seen_to_fit = forecast.trial.runs.any(run => {
     run.ending is :completed
       and run.sample.documents >= sample.documents
-      and run.used(forecast.resource) < available
+      and run.used(forecast.trial.resource) < available
   })
 
-  least = lower_bound(forecast.runs, forecast.resource, sample)
+  least = lower_bound(forecast.trial.runs, forecast.trial.resource, sample)
   if was_seen_to_fit and least < available { return :fits }
 
   range = forecast.range(sample)

@@ -119,7 +119,7 @@ test "steady costs for documents and bytes are in every forecast, however uneven
   outlook = Outlook.new(all_runs, capacity, draw)
   for growth in [outlook.time, outlook.memory] {
     range = growth.range(draw.whole())
-    expect range.low <= full_run.used(growth.resource) <= range.high < F64.infinity()
+    expect range.low <= full_run.used(growth.trial.resource) <= range.high < F64.infinity()
   }
 
   biggest = outlook.biggest_sample(draw) else return
