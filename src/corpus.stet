@@ -17,13 +17,20 @@ pub type Corpus {
   layout: Layout,
 }
   claim match @layout {
-    :one_file(_, offsets) => offsets.size == @lengths.size + 1
-      and every i, length in @lengths { length == offsets[i + 1] - offsets[i] }
+    :one_file(index) => index.offsets.size == @lengths.size + 1
+      and index.offsets[0] == index.header_size
+      and every i, length in @lengths { length == index.offsets[i + 1] - index.offsets[i] }
     :folder(names) => names.size == @lengths.size
   }
 
-// What comes before the first of the `offsets` is the header, which only a CSV file has.
-type Layout = one_file(stat: io.Stat, offsets: List<Size>) | folder(names: List<Text>)
+type Layout = one_file(Index) | folder(names: List<Text>)
+
+// Where things are in a single file.
+pub data Index {
+  stat: io.Stat,        // when it was listed
+  header_size: Size,    // The file begins with the header, which is empty unless it's a CSV file.
+  offsets: List<Size>,  // where each document begins, and then where the last one ends
+}
 
 pub table Problem   | message: LogLine {
   empty             | "the corpus has no documents"
@@ -40,11 +47,11 @@ pub fn Corpus.open(path: Path, format: Format?) -> Corpus {
   // A single file is divided at the boundaries of its documents, and nowhere else. A CSV file's
   // first row is its header.
   claim every text: List<u8> {
-    if succeeds and io.holds(path.display(), text) and result.layout is :one_file(_, offsets) {
+    if succeeds and io.holds(path.display(), text) and result.layout is :one_file(index) {
       if format is some(:rows) {
-        documents.are_offsets([0] + offsets, :rows, text)
+        documents.are_offsets([0] + index.offsets, :rows, text)
       } else {
-        documents.are_offsets(offsets, format else :lines, text)
+        documents.are_offsets(index.offsets, format else :lines, text)
       }
     }
   }
@@ -70,11 +77,16 @@ fn open_file(path: Path, format: Format) -> Corpus {
   })
 
   var offsets = documents.find_offsets(file, format)
-  if format is :rows and offsets.size > 1 { offsets.remove(0) }
-
+  header_size = if format is :rows { take_header(edit offsets) } else { 0 }
   lengths =
     List.filled_by(offsets.size - 1, position => Size(offsets[position + 1] - offsets[position]))
-  Corpus { path, lengths, layout: :one_file(stat, offsets) }
+  Corpus { path, lengths, layout: :one_file(Index { stat, header_size, offsets }) }
+}
+
+// The first row of a CSV file is its header, and no document. Returns its size.
+fn take_header(edit row_offsets: List<Size>) -> Size {
+  if row_offsets.size > 1 { row_offsets.remove(0) }
+  row_offsets[0]
 }
 
 fn open_folder(path: Path) -> Corpus {
@@ -101,7 +113,7 @@ fn open_folder(path: Path) -> Corpus {
 pub fn Corpus.is_folder(self) -> Bool { @layout is :folder(_) }
 
 pub fn Corpus.header_bytes(self) -> Size {
-  if @layout is :one_file(_, offsets) { offsets[0] } else { 0 }
+  if @layout is :one_file(index) { index.header_size } else { 0 }
 }
 
 // Creates `to`, with any header and copies of the documents at the positions `members`. They're
@@ -131,13 +143,13 @@ pub fn Corpus.write_sample(self, members: [Int], to: Path) {
 
   claim if succeeds {
     match @layout {
-      :one_file(stat, offsets) => copy_ranges(@path, stat, offsets, members, to) returned _
+      :one_file(index) => copy_ranges(@path, index, members, to) returned _
       :folder(names) => copy_files(@path, names, @lengths, members, to) returned _
     }
   }
 
   match @layout {
-    :one_file(stat, offsets) => _ = copy_ranges(@path, stat, offsets, members, to)
+    :one_file(index) => _ = copy_ranges(@path, index, members, to)
     :folder(names) => copy_files(@path, names, @lengths, members, to)
   }
 }
@@ -146,8 +158,8 @@ pub fn Corpus.write_sample(self, members: [Int], to: Path) {
 pub fn Corpus.save_sample(self, members: [Int], to: Destination) {
   require members.is_sorted()
 
-  claim before read_documents(from, _, starts, chosen, _) {
-    from == @path and chosen == members and @layout is :one_file(_, offsets) and starts == offsets
+  claim before read_documents(from, index, selection, _) {
+    from == @path and @layout == :one_file(index) and selection == :sample(members)
   }
 
   claim before add_files(from, listed, _, chosen, prefix, _) {
@@ -159,8 +171,8 @@ pub fn Corpus.save_sample(self, members: [Int], to: Destination) {
   }
 
   match @layout {
-    :one_file(stat, offsets) => to.save_file(output => {
-      _ = read_documents(@path, stat, offsets, members, (chunk, edit written) => {
+    :one_file(index) => to.save_file(output => {
+      _ = read_documents(@path, index, :sample(members), (chunk, edit written) => {
         pass_on(chunk, edit written, output)
       })
     })
@@ -196,13 +208,8 @@ pub fn Corpus.save_parts(self, division: [Part], extension: Str, to: Destination
 }
 
 fn Corpus.add_part(self, part: Part, name: Str, edit tree: TreeWriter) {
-  // After the header, it's read from the start of its first document to the end of its last.
-  claim before read_span(from, _, header_end, start, end, _) {
-    from == @path
-      and @layout is :one_file(_, offsets)
-      and offsets.first() == header_end
-      and offsets.get(part.start) == start
-      and offsets.get(part.end) == end
+  claim before read_documents(from, index, selection, _) {
+    from == @path and @layout == :one_file(index) and selection == :part(part)
   }
 
   claim before add_files(from, listed, _, members, prefix, _) {
@@ -218,8 +225,10 @@ fn Corpus.add_part(self, part: Part, name: Str, edit tree: TreeWriter) {
   }
 
   match @layout {
-    :one_file(stat, offsets) => tree.add_file(name, output => {
-      _ = read_span(@path, stat, offsets[0], offsets[part.start], offsets[part.end], output)
+    :one_file(index) => tree.add_file(name, output => {
+      _ = read_documents(@path, index, :part(part), (chunk, edit written) => {
+        pass_on(chunk, edit written, output)
+      })
     })
     :folder(names) => {
       members = List.filled_by(part.documents(), n => part.start + n)
@@ -231,126 +240,100 @@ fn Corpus.add_part(self, part: Part, name: Str, edit tree: TreeWriter) {
 // All that has been added to a file of the sample. Only proofs can read it.
 type Written = ProofOnly<List<u8>>
 
-spec fn header_of(offsets: [Size], text: [u8]) -> [u8] { text.first_items(offsets.first() else 0) }
+// Which of a single file's documents to read.
+type Selection = sample(members: [Int]) | part(Part)
 
-spec fn document_at(position: Int, offsets: [Size], text: [u8]) -> [u8] {
-  start = offsets.get(position) else 0
-  end = offsets.get(position + 1) else 0
-  if start <= end <= text.size { text[start..end] } else { [] }
+spec fn Index.header(self, text: [u8]) -> [u8] { text.first_items(@header_size) }
+
+// From the start of the document at `first` to the end of the one before `end`.
+spec fn Index.documents(self, first: Int, end: Int, text: [u8]) -> [u8] {
+  from = @offsets.get(first) else 0
+  to = @offsets.get(end) else 0
+  if from <= to <= text.size { text[from..to] } else { [] }
 }
 
-fn copy_ranges(
-  from: Path,
-  expected: io.Stat,
-  offsets: [Size],
-  members: [Int],
-  to: Path,
-) -> Written {
+// The header, the selected documents, each of them whole, and nothing else.
+spec fn Index.excerpt(self, selection: Selection, text: [u8]) -> [u8] {
+  @header(text) + match selection {
+    :sample(members) => members.flat_map(position => @documents(position, position + 1, text))
+    :part(part) => @documents(part.start, part.end, text)
+  }
+}
+
+spec fn Index.lies_within(self, text: [u8]) -> Bool {
+  @header_size <= text.size and lie_within(@offsets, text)
+}
+
+fn copy_ranges(from: Path, index: Index, members: [Int], to: Path) -> Written {
   // The sample is the header, the chosen documents, each of them whole, and nothing else.
   claim never uses files except [files.read, io.create_new, file_changes.write_from, add]
   claim every text: List<u8> {
-    if succeeds and io.holds(from.display(), text) and lie_within(offsets, text) {
-      result
-        == header_of(offsets, text)
-          + members.flat_map(position => document_at(position, offsets, text))
+    if succeeds and io.holds(from.display(), text) and index.lies_within(text) {
+      result == index.excerpt(:sample(members), text)
     }
   }
 
   var written: Written = proof_only([])
   file_changes.write_from(io.create_new(to, replacing: none), 0, (edit sample) => {
-    written = read_documents(
-      from,
-      expected,
-      offsets,
-      members,
-      (chunk, edit so_far) => add(chunk, edit sample, edit so_far),
-    )
+    written = read_documents(from, index, :sample(members), (chunk, edit so_far) => {
+      add(chunk, edit sample, edit so_far)
+    })
   })
 
   written
 }
 
-// Gives `write` the header and the chosen documents of a single file.
+// Gives `write` the header and the selected documents of a single file.
 fn read_documents<E>(
   from: Path,
-  expected: io.Stat,
-  offsets: [Size],
-  members: [Int],
+  index: Index,
+  selection: Selection,
   write: fn([u8], edit Written) fails E,
 ) -> Written {
   claim never uses files except [files.read, write]
   claim every text: List<u8> {
-    if succeeds and io.holds(from.display(), text) and lie_within(offsets, text) {
-      result
-        == header_of(offsets, text)
-          + members.flat_map(position => document_at(position, offsets, text))
+    if succeeds and io.holds(from.display(), text) and index.lies_within(text) {
+      result == index.excerpt(selection, text)
     }
   }
 
   source = io.open(from)
+  offsets = index.offsets
   var written: Written = proof_only([])
-  read_range(source, 0, offsets[0], edit written, write)
-  for position in members {
-    read_range(source, offsets[position], offsets[position + 1], edit written, write)
+  read_range(source, 0, index.header_size, edit written, write)
+  match selection {
+    :sample(members) => for done, position in members {
+      invariant every text: List<u8> {
+        if io.holds(from.display(), text) and index.lies_within(text) {
+          written == index.excerpt(:sample(members[..done]), text)
+        }
+      }
+
+      read_range(source, offsets[position], offsets[position + 1], edit written, write)
+    }
+    // A part's documents are consecutive, and it's much quicker to read them together.
+    :part(part) => read_range(source, offsets[part.start], offsets[part.end], edit written, write)
   }
 
   // The offsets of a file that has been edited would cut its documents.
-  if source.stat() != expected { fail Problem.changed }
-  written
-}
-
-// Gives `output` the header and consecutive documents of a single file, which is much quicker than
-// one at a time.
-fn read_span<E>(
-  from: Path,
-  expected: io.Stat,
-  header_end: Size,
-  start: Size,
-  end: Size,
-  output: fn([u8]) fails E,
-) -> Written {
-  require header_end <= start <= end
-
-  claim never uses files except [files.read, output]
-  claim every text: List<u8> {
-    if succeeds and io.holds(from.display(), text) and end <= text.size {
-      result == text[..header_end] + text[start..end]
-    }
-  }
-
-  source = io.open(from)
-  var written: Written = proof_only([])
-  read_range(source, 0, header_end, edit written, (chunk, edit so_far) => {
-    pass_on(chunk, edit so_far, output)
-  })
-
-  read_range(source, start, end, edit written, (chunk, edit so_far) => {
-    pass_on(chunk, edit so_far, output)
-  })
-
-  if source.stat() != expected { fail Problem.changed }
+  if source.stat() != index.stat { fail Problem.changed }
   written
 }
 
 // With the header once, parts that cover the documents are, one after another, the text up to where
 // the last one ends.
-pub proof fn parts_add_up(division: [Part], offsets: [Size], text: [u8], end: Int) {
-  require parts.cover(division, end), 0 <= end < offsets.size
-  require offsets.is_sorted(), offsets[end] <= text.size
+pub proof fn parts_add_up(division: [Part], index: Index, text: [u8], end: Int) {
+  require parts.cover(division, end), 0 <= end < index.offsets.size
+  require index.offsets.is_sorted(), index.offsets[end] <= text.size
+  require index.offsets[0] == index.header_size
   decreases division.size
 
-  claim header_of(offsets, text) + division.flat_map(part => text_of(part, offsets, text))
-    == text[..offsets[end]]
+  claim index.header(text) + division.flat_map(part => index.documents(part.start, part.end, text))
+    == text[..index.offsets[end]]
 
   if division.last() is some(last) {
-    parts_add_up(division[..division.size - 1], offsets, text, last.start)
+    parts_add_up(division[..division.size - 1], index, text, last.start)
   }
-}
-
-spec fn text_of(part: Part, offsets: [Size], text: [u8]) -> [u8] {
-  start = offsets.get(part.start) else 0
-  end = offsets.get(part.end) else 0
-  if start <= end <= text.size { text[start..end] } else { [] }
 }
 
 fn copy_files(from: Path, names: [Text], lengths: [Size], members: [Int], to: Path) {
