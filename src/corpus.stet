@@ -141,6 +141,17 @@ pub fn Corpus.write_sample(self, members: [Int], to: Path) {
 
   claim before io.Folder.open_or_create(created) { created == to }
 
+  // Each chunk that's read is added once, before the next, and nothing else is.
+  claim before Writer.add(_, bytes) {
+    last read_chunk returned chunk
+      and bytes == chunk
+      and read_chunk.calls.size == Writer.add.calls.size + 1
+  }
+
+  claim if succeeds {
+    Writer.add.calls.size == read_chunk.calls.size and Writer.add never failed
+  }
+
   claim if succeeds {
     match @layout {
       :one_file(index) => copy_ranges(@path, index, members, to) returned _
@@ -171,11 +182,8 @@ pub fn Corpus.save_sample(self, members: [Int], to: Destination) {
   }
 
   match @layout {
-    :one_file(index) => to.save_file(output => {
-      _ = read_documents(@path, index, :sample(members), (chunk, edit written) => {
-        pass_on(chunk, edit written, output)
-      })
-    })
+    :one_file(index) =>
+      to.save_file(output => { _ = read_documents(@path, index, :sample(members), output) })
     :folder(names) =>
       to.save_folder((edit tree) => { add_files(@path, names, @lengths, members, "", edit tree) })
   }
@@ -225,11 +233,8 @@ fn Corpus.add_part(self, part: Part, name: Str, edit tree: TreeWriter) {
   }
 
   match @layout {
-    :one_file(index) => tree.add_file(name, output => {
-      _ = read_documents(@path, index, :part(part), (chunk, edit written) => {
-        pass_on(chunk, edit written, output)
-      })
-    })
+    :one_file(index) =>
+      tree.add_file(name, output => { _ = read_documents(@path, index, :part(part), output) })
     :folder(names) => {
       members = List.filled_by(part.documents(), n => part.start + n)
       add_files(@path, names, @lengths, members, "{name}/", edit tree)
@@ -266,7 +271,7 @@ spec fn Index.lies_within(self, text: [u8]) -> Bool {
 
 fn copy_ranges(from: Path, index: Index, members: [Int], to: Path) -> Written {
   // The sample is the header, the chosen documents, each of them whole, and nothing else.
-  claim never uses files except [files.read, io.create_new, file_changes.write_from, add]
+  claim never uses files except [files.read, io.create_new, file_changes.write_from, Writer.add]
   claim every text: List<u8> {
     if succeeds and io.holds(from.display(), text) and index.lies_within(text) {
       result == index.excerpt(:sample(members), text)
@@ -275,22 +280,20 @@ fn copy_ranges(from: Path, index: Index, members: [Int], to: Path) -> Written {
 
   var written: Written = proof_only([])
   file_changes.write_from(io.create_new(to, replacing: none), 0, (edit sample) => {
-    written = read_documents(from, index, :sample(members), (chunk, edit so_far) => {
-      add(chunk, edit sample, edit so_far)
-    })
+    written = read_documents(from, index, :sample(members), chunk => sample.add(chunk))
   })
 
   written
 }
 
-// Gives `write` the header and the selected documents of a single file.
+// Gives `output` the header and the selected documents of a single file.
 fn read_documents<E>(
   from: Path,
   index: Index,
   selection: Selection,
-  write: fn([u8], edit Written) fails E,
+  output: fn([u8]) fails E,
 ) -> Written {
-  claim never uses files except [files.read, write]
+  claim never uses files except [files.read, output]
   claim every text: List<u8> {
     if succeeds and io.holds(from.display(), text) and index.lies_within(text) {
       result == index.excerpt(selection, text)
@@ -300,7 +303,7 @@ fn read_documents<E>(
   source = io.open(from)
   offsets = index.offsets
   var written: Written = proof_only([])
-  read_range(source, 0, index.header_size, edit written, write)
+  read_range(source, 0, index.header_size, edit written, output)
   match selection {
     :sample(members) => for done, position in members {
       invariant every text: List<u8> {
@@ -309,10 +312,10 @@ fn read_documents<E>(
         }
       }
 
-      read_range(source, offsets[position], offsets[position + 1], edit written, write)
+      read_range(source, offsets[position], offsets[position + 1], edit written, output)
     }
     // A part's documents are consecutive, and it's much quicker to read them together.
-    :part(part) => read_range(source, offsets[part.start], offsets[part.end], edit written, write)
+    :part(part) => read_range(source, offsets[part.start], offsets[part.end], edit written, output)
   }
 
   // The offsets of a file that has been edited would cut its documents.
@@ -365,7 +368,12 @@ fn copy_files(from: Path, names: [Text], lengths: [Size], members: [Int], to: Pa
 
 fn copy_file(source: io.Folder, name: Str, length: Size, sample: io.Folder) -> Written {
   // The copy is the whole file, under the same name, and has the size that it was listed with.
-  claim never uses files except [files.read, io.Folder.create_new, file_changes.write_from, add]
+  claim never uses files except [
+    files.read,
+    io.Folder.create_new,
+    file_changes.write_from,
+    Writer.add,
+  ]
   claim before io.Folder.create_new(folder, created, _) {
     identical(folder, sample) and created == name
   }
@@ -376,8 +384,7 @@ fn copy_file(source: io.Folder, name: Str, length: Size, sample: io.Folder) -> W
 
   var written: Written = proof_only([])
   file_changes.write_from(sample.create_new(name, replacing: none), 0, (edit target) => {
-    written =
-      read_file(source, name, length, (chunk, edit so_far) => add(chunk, edit target, edit so_far))
+    written = read_file(source, name, length, chunk => target.add(chunk))
   })
 
   written
@@ -409,43 +416,36 @@ fn add_files(
     stop_if_canceled(from)
     name = names[position]
     tree.add_file("{prefix}{name}", output => {
-      _ = read_file(source, name, lengths[position], (chunk, edit written) => {
-        pass_on(chunk, edit written, output)
-      })
+      _ = read_file(source, name, lengths[position], output)
     })
   }
 }
 
-// Gives `write` one document of a folder.
-fn read_file<E>(
-  source: io.Folder,
-  name: Str,
-  length: Size,
-  write: fn([u8], edit Written) fails E,
-) -> Written {
-  claim never uses files except [files.read, write]
+// Gives `output` one document of a folder.
+fn read_file<E>(source: io.Folder, name: Str, length: Size, output: fn([u8]) fails E) -> Written {
+  claim never uses files except [files.read, output]
   claim every text: List<u8> {
     if succeeds and io.holds(source.name_of(name), text) { result == text and text.size == length }
   }
 
   document = source.open(name)
   var written: Written = proof_only([])
-  read_range(document, 0, length, edit written, write)
+  read_range(document, 0, length, edit written, output)
   if document.size() != length { fail Problem.changed }
   written
 }
 
-// Gives `write` the bytes from `start` up to `end`.
+// Gives `output` the bytes from `start` up to `end`.
 fn read_range<E>(
   source: io.File,
   start: Size,
   end: Size,
   edit written: Written,
-  write: fn([u8], edit Written) fails E,
+  output: fn([u8]) fails E,
 ) {
   require start <= end
 
-  claim never uses files except [files.read, write]
+  claim never uses files except [files.read, output]
   claim every text: List<u8> {
     if succeeds and io.holds(source.name, text) and end <= text.size {
       written == old written + text[start..end]
@@ -454,30 +454,19 @@ fn read_range<E>(
 
   var at = start
   while at < end {
-    if not tasks.yield_now() { fail source.error(:canceled) }
-    chunk = source.read_exact(at, min(end - at, chunk_size)) else fail Problem.changed
-    write(chunk, edit written)
+    chunk = read_chunk(source, at, min(end - at, chunk_size), edit written)
+    output(chunk)
     at += chunk.size
   }
 }
 
-fn add(chunk: [u8], edit target: Writer, edit written: Written) {
-  claim if succeeds {
-    written == old written + chunk and Writer.add.calls.size == 1 and Writer.add never failed
-  }
+fn read_chunk(source: io.File, at: Size, size: Size, edit written: Written) -> List<u8> {
+  claim if succeeds { written == old written + result }
 
-  claim before Writer.add(_, bytes) { bytes == chunk }
-
-  target.add(chunk)
+  if not tasks.yield_now() { fail source.error(:canceled) }
+  chunk = source.read_exact(at, size) else fail Problem.changed
   written = proof_only(written + chunk)
-}
-
-// Like `add`, for a destination's file.
-fn pass_on<E>(chunk: [u8], edit written: Written, output: fn([u8]) fails E) {
-  claim if succeeds { written == old written + chunk }
-
-  output(chunk)
-  written = proof_only(written + chunk)
+  chunk
 }
 
 // Reading files never waits, so a long loop has to ask whether there's been a signal.
