@@ -345,28 +345,25 @@ fn copy_files(from: Path, names: [Text], lengths: [Size], members: [Int], to: Pa
     copy_file.calls.size == members.size and copy_file never failed
   }
 
-  claim before copy_file(_, name, length, _) {
+  claim before copy_file(_, document, _) {
     members.get(copy_file.calls.size) is some(position)
-      and names.get(position) == name
-      and lengths.get(position) == length
+      and names.get(position) == document.name
+      and lengths.get(position) == document.length
   }
 
-  source = io.Folder.open_to_read(from)
   sample = io.Folder.open_or_create(to)
   var last_parent = ""
-  for position in members {
-    stop_if_canceled(from)
-    name = names[position]
-    if name.cut_last('/') is (parent, some(_)) and parent != last_parent {
+  each_file(from, names, lengths, members, (source, document) => {
+    if document.name.cut_last('/') is (parent, some(_)) and parent != last_parent {
       sample.make_folders(parent, durable: false)
       last_parent = parent
     }
 
-    _ = copy_file(source, name, lengths[position], sample)
-  }
+    _ = copy_file(source, document, sample)
+  })
 }
 
-fn copy_file(source: io.Folder, name: Str, length: Size, sample: io.Folder) -> Written {
+fn copy_file(source: io.Folder, document: Listed, sample: io.Folder) -> Written {
   // The copy is the whole file, under the same name, and has the size that it was listed with.
   claim never uses files except [
     files.read,
@@ -375,16 +372,18 @@ fn copy_file(source: io.Folder, name: Str, length: Size, sample: io.Folder) -> W
     Writer.add,
   ]
   claim before io.Folder.create_new(folder, created, _) {
-    identical(folder, sample) and created == name
+    identical(folder, sample) and created == document.name
   }
 
   claim every text: List<u8> {
-    if succeeds and io.holds(source.name_of(name), text) { result == text and text.size == length }
+    if succeeds and io.holds(source.name_of(document.name), text) {
+      result == text and text.size == document.length
+    }
   }
 
   var written: Written = proof_only([])
-  file_changes.write_from(sample.create_new(name, replacing: none), 0, (edit target) => {
-    written = read_file(source, name, length, chunk => target.add(chunk))
+  file_changes.write_from(sample.create_new(document.name, replacing: none), 0, (edit target) => {
+    written = read_file(source, document, chunk => target.add(chunk))
   })
 
   written
@@ -407,31 +406,47 @@ fn add_files(
       and added == "{prefix}{name}"
   }
 
-  claim before read_file(_, name, _, _) {
-    members.get(TreeWriter.add_file.calls.size) is some(position) and names.get(position) == name
+  claim before read_file(_, document, _) {
+    members.get(TreeWriter.add_file.calls.size) is some(position)
+      and names.get(position) == document.name
   }
 
+  each_file(from, names, lengths, members, (source, document) => {
+    tree.add_file("{prefix}{document.name}", output => { _ = read_file(source, document, output) })
+  })
+}
+
+// A folder's document, as it was listed.
+data Listed { name: Str, length: Size }
+
+// Gives `handle` the open folder, and each of its chosen documents in turn.
+fn each_file<E>(
+  from: Path,
+  names: [Text],
+  lengths: [Size],
+  members: [Int],
+  handle: fn(io.Folder, Listed) fails E,
+) {
   source = io.Folder.open_to_read(from)
   for position in members {
     stop_if_canceled(from)
-    name = names[position]
-    tree.add_file("{prefix}{name}", output => {
-      _ = read_file(source, name, lengths[position], output)
-    })
+    handle(source, Listed { name: names[position], length: lengths[position] })
   }
 }
 
 // Gives `output` one document of a folder.
-fn read_file<E>(source: io.Folder, name: Str, length: Size, output: fn([u8]) fails E) -> Written {
+fn read_file<E>(source: io.Folder, document: Listed, output: fn([u8]) fails E) -> Written {
   claim never uses files except [files.read, output]
   claim every text: List<u8> {
-    if succeeds and io.holds(source.name_of(name), text) { result == text and text.size == length }
+    if succeeds and io.holds(source.name_of(document.name), text) {
+      result == text and text.size == document.length
+    }
   }
 
-  document = source.open(name)
+  file = source.open(document.name)
   var written: Written = proof_only([])
-  read_range(document, 0, length, edit written, output)
-  if document.size() != length { fail Problem.changed }
+  read_range(file, 0, document.length, edit written, output)
+  if file.size() != document.length { fail Problem.changed }
   written
 }
 
