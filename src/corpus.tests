@@ -1,9 +1,13 @@
 import file_details
 import system { FakeDisk }
 import unix
+import ./copying
 import ./csv_rows
+import ./destination { Destination }
 import ./markers
+import ./parts
 import ./samples { Sample }
+import ./saving
 
 with Process = unix.FakeProcess.new(), Fs, Disk, FileInfo, FileControl = FakeDisk.new()
 
@@ -14,7 +18,7 @@ fn open_text(text: Str, format: Format?) -> Corpus {
 
 fn sample_text(corpus: Corpus, members: [Int]) -> Text {
   io.remove("sample")
-  corpus.write_sample(members, "sample")
+  copying.write_sample(corpus, members, "sample")
   io.read_text("sample")
 }
 
@@ -159,7 +163,7 @@ test "each file in a folder is a document, and keeps its place in a sample" {
   corpus = Corpus.open("texts", none)
   expect corpus.lengths == [5, 20, 0, 6] and corpus.skipped == 0
 
-  corpus.write_sample([0, 1, 2], "sample")
+  copying.write_sample(corpus, [0, 1, 2], "sample")
   expect sampled_files()
     == [("a.txt", "first"), ("b/deep/x.txt", "second\n\nstill second"), ("b/empty.txt", "")]
 }
@@ -168,7 +172,7 @@ test "a file in a folder may be longer than any buffer" {
   long = List.filled_by(40_000, n => "{n}").join(" ")
   io.make_folders("texts")
   io.save("texts/long.txt", long)
-  Corpus.open("texts", none).write_sample([0], "sample")
+  copying.write_sample(Corpus.open("texts", none), [0], "sample")
   expect sampled_files() == [("long.txt", long)]
 }
 
@@ -177,8 +181,8 @@ test "a folder's saved sample is the one that a command is given" (chosen: u8) {
   io.save("texts/odd\n\\name", "fifth")
   corpus = Corpus.open("texts", none)
   members = List.filled_by(5, i => i).filter(i => ((chosen >> i) & 1) == 1)
-  corpus.write_sample(members, "sample")
-  corpus.save_sample(members, Destination.new("kept", :folder, "texts"))
+  copying.write_sample(corpus, members, "sample")
+  saving.save_sample(corpus, members, Destination.new("kept", :folder, "texts"))
   expect sampled_files("kept") == sampled_files() and sampled_files().size == members.size
 }
 
@@ -189,13 +193,17 @@ test "no sample is saved from a corpus that has changed" {
     each(("corpus", :file, "corpus"), ("texts", :folder, "texts/b/deep/x.txt"))
   corpus = Corpus.open(path, none)
   io.append_lines(edited, "more\n")
-  expect corpus.save_sample([0, 1], Destination.new("kept", kind, path)) fails Problem.changed
+  expect saving.save_sample(
+    corpus,
+    [0, 1],
+    Destination.new("kept", kind, path),
+  ) fails Problem.changed
   expect io.list_names(".") == ["corpus", "texts"]
 }
 
 fn split_up(corpus: Corpus, documents: Size, bytes: Size) {
   division = parts.divide(corpus.lengths, Sample { documents, bytes })
-  corpus.save_parts(division, ".txt", Destination.new("parts", :folder, corpus.path))
+  saving.save_parts(corpus, division, ".txt", Destination.new("parts", :folder, corpus.path))
 }
 
 type Few = Int where 1 <= it <= 12
@@ -255,7 +263,7 @@ test "a CSV file's header is no document, and begins every sample" {
   expected = header + members.map(i => rows[i]).join("")
   expect sample_text(corpus, members) == expected
 
-  corpus.save_sample(members, Destination.new("kept", :file, "corpus"))
+  saving.save_sample(corpus, members, Destination.new("kept", :file, "corpus"))
   expect io.read_text("kept") == expected
 }
 
@@ -307,10 +315,10 @@ test "a folder that can't be sampled is refused" {
 
   corpus = Corpus.open("texts", none)
   io.save("texts/a.txt", "fir")
-  expect corpus.write_sample([0], "sample") fails Problem.changed
+  expect copying.write_sample(corpus, [0], "sample") fails Problem.changed
 
   io.save("texts/c/y.txt", "fourth, and more")
-  expect corpus.write_sample([3], "other sample") fails Problem.changed
+  expect copying.write_sample(corpus, [3], "other sample") fails Problem.changed
 
   Fs.denied = ["texts/c"]
   expect Corpus.open("texts", none) fails io.Error { reason: :denied, .. }

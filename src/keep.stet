@@ -5,6 +5,7 @@ import ./destination { Destination }
 import ./parts { Part }
 import ./report
 import ./samples { Draw, Sample }
+import ./saving
 import ./verdict { Outlook }
 
 // `extension` ends the name of each part.
@@ -12,13 +13,13 @@ pub data Request { sample: Destination?, parts: Destination?, extension: Text }
 
 // Returns false if something was asked for, and no sample is likely to fit.
 pub fn carry_out(request: Request, corpus: Corpus, draw: Draw, outlook: Outlook) -> Bool {
-  claim before Corpus.save_sample(source, members, _) {
+  claim before saving.save_sample(source, members, _) {
     identical(source, corpus)
       and outlook.biggest_sample(draw) is some(biggest)
       and members == draw.members(biggest.documents)
   }
 
-  claim before Corpus.save_parts(source, division, _, _) {
+  claim before saving.save_parts(source, division, _, _) {
     identical(source, corpus)
       and outlook.biggest_sample(draw) is some(biggest)
       and parts.cover(division, corpus.lengths.size)
@@ -34,8 +35,8 @@ pub fn carry_out(request: Request, corpus: Corpus, draw: Draw, outlook: Outlook)
   // Whatever was asked for is saved, if there's a biggest sample.
   claim if succeeds and outlook.biggest_sample(draw) is not none {
     result
-      and (if request.sample is not none { Corpus.save_sample returned _ })
-      and (if request.parts is not none { Corpus.save_parts returned _ })
+      and (if request.sample is not none { saving.save_sample returned _ })
+      and (if request.parts is not none { saving.save_parts returned _ })
   }
 
   if request.sample is none and request.parts is none { return true }
@@ -46,13 +47,13 @@ pub fn carry_out(request: Request, corpus: Corpus, draw: Draw, outlook: Outlook)
   }
 
   if request.sample is some(to) {
-    corpus.save_sample(draw.members(biggest.documents), to)
+    saving.save_sample(corpus, draw.members(biggest.documents), to)
     io.write_stdout(report.saved_sample(to.name))
   }
 
   if request.parts is some(to) {
     division = parts.divide(corpus.lengths, biggest)
-    corpus.save_parts(division, request.extension, to)
+    saving.save_parts(corpus, division, request.extension, to)
     var text = report.wrote_parts(division.size, to.name)
     if division.any(part => part.bytes > biggest.bytes) {
       text += warnings(division, biggest, request.extension)

@@ -7,6 +7,7 @@ import io
 import system
 import tasks
 import unix
+import ./copying
 import ./corpus { Corpus }
 import ./csv_rows
 import ./destination { Destination }
@@ -16,6 +17,7 @@ import ./meter
 import ./options { Options }
 import ./report
 import ./samples { Draw }
+import ./saving
 import ./signals
 import ./survey
 import ./verdict { Outlook }
@@ -23,7 +25,7 @@ import ./verdict { Outlook }
 // Every sample that's copied is a start of the one draw, so the copies are nested as it is.
 claim before Draw.new(_, _) { not Draw.new called }
 
-claim before Corpus.write_sample(source, members, _) {
+claim before copying.write_sample(source, members, _) {
   any Draw.new(lengths, _) returned draw {
     lengths == source.lengths
       and members.size <= draw.total()
@@ -39,7 +41,7 @@ claim never uses programs except [survey.measure_once, meter.serve]
 claim never uses files except [
   files.read,
   file_details.make_folder,
-  Corpus.write_sample,
+  copying.write_sample,
   Destination.save_file,
   Destination.save_folder,
   file_trees.TreeWriter.add_file,
@@ -51,19 +53,19 @@ claim never uses files except [
 
 claim before survey.unlock_folders(unlocked) { file_details.make_folder(unlocked) returned _ }
 claim before io.remove_tree(removed, _) { file_details.make_folder(removed) returned _ }
-claim never uses Corpus.write_sample except [survey.measure_once]
+claim never uses copying.write_sample except [survey.measure_once]
 
 // A destination gets only the sample or the parts, and they go by the report that was printed.
-claim never uses Destination.save_file except [Destination.new, Corpus.save_sample]
+claim never uses Destination.save_file except [Destination.new, saving.save_sample]
 
 claim never uses Destination.save_folder except [
   Destination.new,
-  Corpus.save_sample,
-  Corpus.save_parts,
+  saving.save_sample,
+  saving.save_parts,
 ]
 
-claim never uses Corpus.save_sample except [keep.carry_out]
-claim never uses Corpus.save_parts except [keep.carry_out]
+claim never uses saving.save_sample except [keep.carry_out]
+claim never uses saving.save_parts except [keep.carry_out]
 
 claim before keep.carry_out(_, source, draw, outlook) {
   last report.conclusion(reported, sampled) returned _

@@ -5,6 +5,7 @@ import io
 import system
 import tasks
 import unix
+import ./copying
 import ./corpus { Corpus }
 import ./meter { Limits, Measurement }
 import ./runs { Run }
@@ -107,7 +108,7 @@ fn has_room(sample: Sample, corpus: Corpus) -> Bool {
 }
 
 fn measure_repeatedly(corpus: Corpus, members: [Int], plan: Plan) -> Measurement {
-  claim before Corpus.write_sample(source, copied, _) {
+  claim before copying.write_sample(source, copied, _) {
     identical(source, corpus) and copied == members
   }
 
@@ -163,7 +164,7 @@ fn combine(earlier: Measurement, later: Measurement) -> Measurement {
 // Each run gets a new copy, since the last one may have edited its sample or cached results there.
 fn measure_once(corpus: Corpus, members: [Int], plan: Plan) -> Measurement {
   // The copy is made in a new folder, whose removal is attempted however the run ends.
-  claim before Corpus.write_sample(_, _, copy_path) {
+  claim before copying.write_sample(_, _, copy_path) {
     last file_details.make_folder(folder, _, _) returned _
       and copy_path == sample_path(folder, plan)
   }
@@ -172,15 +173,15 @@ fn measure_once(corpus: Corpus, members: [Int], plan: Plan) -> Measurement {
 
   // The command is given the copy that has just been made, and the user's limits.
   claim if succeeds {
-    Corpus.write_sample returned _
+    copying.write_sample returned _
       and last meter.measure returned measurement
       and result == measurement
   }
 
-  claim meter.measure.calls.size <= 1 and Corpus.write_sample.calls.size <= 1
+  claim meter.measure.calls.size <= 1 and copying.write_sample.calls.size <= 1
   claim before meter.measure(command, input, limits) {
     limits == plan.limits
-      and last Corpus.write_sample(_, _, copy_path) returned _
+      and last copying.write_sample(_, _, copy_path) returned _
       and if names_sample(plan.command) {
         last io.real_path(named) returned full_path
           and named == copy_path
@@ -192,7 +193,7 @@ fn measure_once(corpus: Corpus, members: [Int], plan: Plan) -> Measurement {
 
   with_scratch_folder(folder => {
     path = sample_path(folder, plan)
-    corpus.write_sample(members, path)
+    copying.write_sample(corpus, members, path)
     if not names_sample(plan.command) { return meter.measure(plan.command, path, plan.limits) }
 
     full_path = io.real_path(path)
