@@ -13,7 +13,8 @@
 7. From quick samples, the top of a range always allows for unseen growth with the square of the
    text, or of the documents.
 8. I'm never told that a sample fits when it, or a smaller one, has been seen not to. After a
-   failure, I'm told so only if one at least as big has completed.
+   failure, I'm told so only if one at least as big has completed. A run that a limit stopped isn't
+   a failure.
 9. My script is stopped at its limits, with every process that it started. Memory that those go on
    holding counts, whichever of them started which.
 10. My corpus is never changed, and no sample is left on my disk, apart from what I ask to keep.
@@ -29,12 +30,15 @@
 **Documents**
 - In a file, blank lines belong to the document before them. Text before the first marker is a
   document like any other, and a marker that starts only the first line gives one document.
-- A blank file is refused as having no documents, whatever the marker. One with a NUL in its first
-  4 KiB is refused as compressed or UTF-16.
-- A CSV row ends at the first newline outside quotes, and inside them `""` is one quote. The header
-  is such a row, and takes in any byte order mark. A later row that repeats it is a document, and a
-  tab in a blank line above it isn't the separator.
-- The report counts the links and special files that a folder's documents leave out.
+- A file is refused if it's blank, whatever the marker, or has only a CSV header. One with a NUL in
+  its first 4 KiB is refused as compressed or UTF-16. One that ends inside quotes is refused with
+  the line on which that cell opens.
+- Only one of `--paragraphs`, `--starts-with` and `--csv` may be given, and none for a folder.
+- A CSV row ends at the first newline outside quotes. A quote opens only at the start of a row or
+  straight after the separator, and inside quotes `""` is one quote. The header is the first row
+  that isn't blank, with the blank lines around it and any byte order mark, and is copied as it is.
+  A later row that repeats it is a document. The file's one separator is the first comma, semicolon
+  or tab outside quotes in its row of column names, or else a comma.
 
 **Samples**
 - A sample is named `sample`, with the corpus's extension. Its documents are in the corpus's order,
@@ -68,8 +72,10 @@
   place, under a hidden name, until the next run with that destination.
 
 **The forecast**
-- Curves are fitted to a sample's *text*, which is its bytes plus one for each document. Those in
-  documents and in both are tested along with them, against the one best miss.
+- Curves are fitted to a sample's *text*, which is its bytes plus one for each document. If any two
+  documents differ in length, they're also fitted *in documents*, and the linear and quadratic ones
+  *in both*. Those are listed only if they did well. All are held against the one best miss, and are
+  then fitted again with the largest completed sample.
 - A curve in both follows either measure, and may add a steady cost for the other. It predicts the
   span of its own prediction and those in text and in documents, and misses by what's outside that.
 - A steeper than linear term is left out of a curve while it's too small to tell from noise.
@@ -81,16 +87,18 @@
 - The forecast has no upper end if each of the best curves is ruled out, or gives under half of what
   the largest completed sample used, even when it's fitted to that too. That also allows 10 ms or
   0.5 MB for noise.
-- The report's "times that sample" is the R of README.md's allowance for unseen growth. A square of
-  up to 40 ms or 2 MB in the largest quick sample can still hide in the noise, and the top can then
-  be as low as a quarter of the truth.
+- The report's "times that sample" is the R of README.md's allowance for unseen growth. If it's over
+  10 and the samples are quick, the report says that they ran too quickly.
 
 **What's kept**
-- If the sample can't be saved, the parts aren't tried.
-- A folder's documents go into parts in byte order of their names, and each subfolder is entered
-  where its name comes.
+- `--save-sample` and `--split` write whenever the report names a biggest sample, even after a
+  failure, and run the command no further. If the sample can't be saved, the parts aren't tried.
+- Parts are named `part-1`, `part-2` and so on, with leading zeros where they're needed and the
+  corpus's extension. A folder's are folders, which take its documents in byte order of their names,
+  and enter each subfolder where its name comes.
 - A part's time is the top of the range for the smallest sample with at least its documents and its
-  bytes. Without a forecast there's no top, and so no line on time, even if the whole corpus was run.
+  bytes. There's no line on time if one has no top, as without a forecast, even if the whole corpus
+  was run.
 - A destination is checked before any run, and again when it's written. The check makes a hidden
   file or folder beside it, and removes that.
 - A destination may end in a slash if it's to be a folder. One in `/tmp` or `$TMPDIR` is refused if
